@@ -1,0 +1,34 @@
+fn heights(text: Str) -> List<(Int, F64)> {
+  var found = List<(Int, F64)>()
+  each_row(text, ["height"], row => found.push((row.number, row.quantity("height", 0.0, 90.0))))
+  found
+}
+
+test "a spreadsheet's export is read, with its extra columns, spaces and blank rows" {
+  expect heights("\u{feff}tree, Height \r\nfig, 12.5 \r\n,\r\n\r\n\"oak, old\",90\r\n")
+    == [(2, 12.5), (5, 90.0)]
+}
+
+test "a missing column is refused, even with no rows" {
+  expect heights(each("", "tree\n", "tree;height\nfig;3\n")) fails Mistake {
+    row: none,
+    message: "there's no column named height",
+  }
+}
+
+test "a cell that isn't a number in range is refused" {
+  cell = each("-1", "90.1", "tall", "NaN", "inf", "1e999", "3 m")
+  _ = heights("height\n{cell}\n") catch e {
+    expect e
+      == Mistake { row: 2, message: "height must be a number from 0 to 90, but is \"{cell}\"" }
+    return
+  }
+
+  expect false
+}
+
+expect heights("tree,height\nfig,\n") fails Mistake { row: 2, message: "height is blank" }
+
+test "a decimal comma isn't taken for the end of a number" {
+  expect heights("tree,height\nfig,12,5\n") fails Mistake { .. }
+}

@@ -1,0 +1,49 @@
+// The lines that were walked, and the habitats that they're in.
+import ./sheet { Mistake, NameKey, key_of }
+
+// Lengths are kept to the millimetre, so that they add up exactly.
+pub type Km = Decimal(6)
+
+const shortest_line_km = 0.001
+const longest_line_km = 40_000.0  // Once around the Earth.
+
+// `habitat` is a position in the survey's `habitats`.
+pub data Line { habitat: Size, length: Km }
+
+pub type Survey {
+  pub readonly habitats: List<Text> = [],
+  pub readonly lines: List<Line> = [],
+  habitat_positions: Map<NameKey, Size> = Map(),
+  line_positions: Map<NameKey, Size> = Map(),
+}
+
+pub fn Survey.parse(text: Str) -> Survey {
+  var survey = Survey {}
+  sheet.each_row(text, ["line", "habitat", "length_km"], row => survey.add_line(row))
+  if survey.lines.is_empty() { fail Mistake { row: none, message: "there are no lines" } }
+  survey
+}
+
+pub fn Survey.find_line(self, name: Str) -> Size? { @line_positions.get(key_of(name)) }
+
+pub fn Survey.find_habitat(self, name: Str) -> Size? { @habitat_positions.get(key_of(name)) }
+
+fn Survey.add_line(edit self, row: sheet.Row) {
+  name = row.text("line")
+  if @find_line(name) is not none { fail row.mistake("line {name} is listed twice") }
+
+  length = Km.from_float(row.quantity("length_km", shortest_line_km, longest_line_km), :half_even)
+    else panic("the longest line fits")
+  habitat = @find_or_add_habitat(row.text("habitat"))
+  @line_positions[key_of(name)] = @lines.size
+  @lines.push(Line { habitat, length })
+}
+
+fn Survey.find_or_add_habitat(edit self, name: Str) -> Size {
+  if @find_habitat(name) is some(known) { return known }
+
+  position = @habitats.size
+  @habitat_positions[key_of(name)] = position
+  @habitats.push(name)
+  position
+}
