@@ -2,15 +2,24 @@
 import cli
 import io
 import system
+import ./habitats
+import ./nests
+import ./report
 import ./sheet { Mistake }
 import ./survey { Survey }
 
 // Estimates orangutan density from the nests seen along survey lines.
 data Options {
   lines: cli.File,  // CSV with the columns line, habitat, length_km
+  nests: cli.File,  // CSV with the columns nest, line, distance_m, exclude
+  width: Width?,    // exclude nests farther than this from the line (default: the farthest 5%)
 }
 
-Options is cli.Cli { lines as "LINES" }
+type Width = F64 where 0.001 <= it <= nests.farthest_metres, "must be from 0.001 to 20000000"
+
+Options is cli.Cli {
+  lines as "LINES", nests as "NESTS", width as "--width METRES"
+}
 
 // Each case holds the message for the user.
 type Failure = bad_input(Text) | output_lost(Text)
@@ -25,7 +34,16 @@ fn load<T: Owned>(file: cli.File, parse: fn(Str) -> T fails Mistake) -> T {
 
 fn run(options: Options) {
   survey = load(options.lines, text => Survey.parse(text))
-  io.write_stdout("Lines: {survey.lines.size}\n") catch e {
+  records = load(options.nests, text => nests.parse(text, survey))
+
+  width = options.width.map(given => nests.to_metres(given)) else nests.usual_width(records)
+  verdicts = nests.screen(records, width)
+  tallies = habitats.tally(survey, nests.sightings(verdicts))
+  print([report.effort(tallies, verdicts, width), report.exclusions(records, verdicts)])
+}
+
+fn print(sections: [Text]) {
+  io.write_stdout(sections.join("\n")) catch e {
     fail Failure.output_lost("the report is incomplete: {e}")
   }
 }

@@ -1,0 +1,44 @@
+// Words the results. Each public function returns one section of the report.
+import unicode
+import ./habitats { Habitat }
+import ./nests { Metres, Nest, Reason, Verdict }
+
+pub fn effort(habitats: [Habitat], verdicts: [Verdict], width: Metres?) -> Text {
+  var rows: List<List<Text>> = [["Habitat", "Lines", "With no nests", "km", "Nests"]]
+  for habitat in habitats {
+    rows.push([
+      habitat.name,
+      "{habitat.lines.size}",
+      "{habitat.lines.count(line => line.nest_count == 0)}",
+      F64(habitat.surveyed).to_fixed(3),
+      "{habitat.nest_count()}",
+    ])
+  }
+
+  counted = habitats.sum(habitat => habitat.nest_count())
+  excluded = verdicts.count(verdict => verdict is :excluded(_))
+  var text = "SURVEY\nNest records: {verdicts.size} ({counted} counted, {excluded} excluded)\n"
+  if width is some(edge) { text.add("Strip: {metres(edge)} on each side of the line\n") }
+  text + unicode.format_table(rows, [:left, :right, :right, :right, :right])
+}
+
+pub fn exclusions(nests: [Nest], verdicts: [Verdict]) -> Text {
+  var rows: List<List<Text>> = [["Row", "Nest", "Reason"]]
+  for at, nest in nests {
+    if verdicts[at] is :excluded(reason) { rows.push(["{nest.row}", nest.name, explain(reason)]) }
+  }
+
+  "EXCLUDED NESTS\n" + if rows.size == 1 { "None.\n" } else { unicode.format_table(rows, [:right]) }
+}
+
+fn explain(reason: Reason) -> Text {
+  match reason {
+    :by_team(why) => "excluded by the team: {why}"
+    :unknown_line => "its line isn't in the lines file"
+    :no_distance => "no distance was recorded"
+    :beyond_strip(distance) => "outside the strip, at {metres(distance)}"
+    :repeat_of(row) => "already counted in row {row}"
+  }
+}
+
+fn metres(distance: Metres) -> Text { "{distance.text().without_trailing_zeros()} m" }
