@@ -7,12 +7,14 @@ import ./nests
 import ./report
 import ./sheet { Mistake }
 import ./survey { Survey }
+import ./visibility { Contests, MinSightings }
 
 // Estimates orangutan density from the nests seen along survey lines.
 data Options {
   lines: cli.File,  // CSV with the columns line, habitat, length_km
   nests: cli.File,  // CSV with the columns nest, line, distance_m, exclude
-  width: Width?,    // exclude nests farther than this from the line (default: the farthest 5%)
+  width: Width?,  // exclude nests farther than this from the line (default: the farthest 5%)
+  min_sightings: MinSightings = 60,  // the fewest nests that a curve may be fitted to
 }
 
 type Width = F64 where 0.001 <= it <= nests.farthest_metres, "must be from 0.001 to 20000000"
@@ -39,7 +41,13 @@ fn run(options: Options) {
   width = options.width.map(given => nests.to_metres(given)) else nests.usual_width(records)
   verdicts = nests.screen(records, width)
   tallies = habitats.tally(survey, nests.sightings(verdicts))
-  print([report.effort(tallies, verdicts, width), report.exclusions(records, verdicts)])
+  contests = Contests.hold(tallies, width, options.min_sightings)
+
+  print([
+    report.effort(tallies, verdicts, width),
+    report.curves(tallies, contests),
+    report.exclusions(records, verdicts),
+  ])
 }
 
 fn print(sections: [Text]) {

@@ -29,6 +29,9 @@ test "every line and every nest is accounted for" with scenarios {
       Peat         2              1  2.500      1
       Hill         2              1  3.000      1
 
+      VISIBILITY CURVES
+      None.
+
       EXCLUDED NESTS
       Row  Nest  Reason
         3  b     outside the strip, at 31.5 m

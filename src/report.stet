@@ -1,7 +1,9 @@
 // Words the results. Each public function returns one section of the report.
 import unicode
+import ./fitting { Family }
 import ./habitats { Habitat }
 import ./nests { Metres, Nest, Reason, Verdict }
+import ./visibility { Contest, Contests }
 
 pub fn effort(habitats: [Habitat], verdicts: [Verdict], width: Metres?) -> Text {
   var rows: List<List<Text>> = [["Habitat", "Lines", "With no nests", "km", "Nests"]]
@@ -20,6 +22,36 @@ pub fn effort(habitats: [Habitat], verdicts: [Verdict], width: Metres?) -> Text 
   var text = "SURVEY\nNest records: {verdicts.size} ({counted} counted, {excluded} excluded)\n"
   if width is some(edge) { text.add("Strip: {metres(edge)} on each side of the line\n") }
   text + unicode.format_table(rows, [:left, :right, :right, :right, :right])
+}
+
+pub fn curves(habitats: [Habitat], contests: Contests) -> Text {
+  var rows: List<List<Text>> = [["Fitted to", "Nests", "Curve", "AIC", "Support", "Nests seen"]]
+  for at, habitat in habitats {
+    if contests.own[at] is some(contest) { rows.append(curve_rows(habitat.name, contest)) }
+  }
+
+  if contests.pooled is some(contest) { rows.append(curve_rows("Whole survey", contest)) }
+
+  if rows.size == 1 { return "VISIBILITY CURVES\nNone.\n" }
+  "VISIBILITY CURVES\n" + unicode.format_table(rows, [:left, :right, :left, :right, :right, :right])
+}
+
+fn curve_rows(source: Str, contest: Contest) -> List<List<Text>> {
+  Family.all.map(family => {
+    var row: List<Text> = [source, "{contest.nest_count}", family.title]
+    if contest.entries.first_where(entry => entry.family == family) is some(entry) {
+      row += [
+        entry.fit.aic.to_fixed(1),
+        percent(contest.support_for(entry)),
+        percent(entry.fit.share_seen),
+      ]
+      if contest.winner()?.family == family { row.push("chosen") }
+    } else {
+      row += ["-", "-", "-", "can't be fitted"]
+    }
+
+    row
+  })
 }
 
 pub fn exclusions(nests: [Nest], verdicts: [Verdict]) -> Text {
@@ -42,3 +74,5 @@ fn explain(reason: Reason) -> Text {
 }
 
 fn metres(distance: Metres) -> Text { "{distance.text().without_trailing_zeros()} m" }
+
+fn percent(fraction: F64) -> Text { "{(100.0 * fraction).to_fixed(0)}%" }

@@ -1,0 +1,42 @@
+import ./ideal
+import ./nests
+
+fn habitat_with(nest_count: Size) -> Habitat {
+  distances = ideal.distances(nest_count, ideal.half_normal).map(x => nests.to_metres(30.0 * x))
+  Habitat { name: "Forest", surveyed: 1, lines: [], distances }
+}
+
+// For each habitat, how many nests its curve comes from.
+fn nests_behind_curves(nest_counts: [Size]) -> List<Size?> {
+  contests = Contests.hold(nest_counts.map(habitat_with), 30, 60)
+  List.filled_by(nest_counts.size, at => contests.for_habitat(at)?.nest_count)
+}
+
+test "a habitat that's one sighting short borrows the whole survey's curve" {
+  expect nests_behind_curves([60, 59, 0]) == [60, 119, 119]
+  expect nests_behind_curves([30, 30]) == [60, 60]
+}
+
+test "pooling doesn't give a curve to a survey that's too small" {
+  expect nests_behind_curves([59]) == [none]
+  expect nests_behind_curves([30, 29, 0]) == [none, none, none]
+}
+
+test "nothing is pooled if every habitat has enough" {
+  expect Contests.hold([habitat_with(60), habitat_with(61)], 30, 60).pooled is none
+}
+
+test "the curve that the nests came from wins" {
+  expect compete(ideal.distances(400, ideal.half_normal)).winner()?.family == :half_normal
+  expect compete(ideal.distances(400, ideal.hazard_rate)).winner()?.family == :hazard_rate
+}
+
+test "the curves' support adds up to 1" {
+  contest = compete(ideal.distances(80, ideal.half_normal))
+  expect math.sum(contest.entries.map(entry => contest.support_for(entry))).is_near(1.0, 1e-12)
+}
+
+test "nests that are all on the line leave no winner" {
+  habitat = Habitat { ..habitat_with(0), distances: List.filled(60, Metres(0)) }
+  expect Contests.hold([habitat], 0, 60).own == [Contest { nest_count: 60, entries: [] }]
+}
