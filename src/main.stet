@@ -2,17 +2,19 @@
 import cli
 import io
 import system
-import ./habitats
+import ./analysis { Inputs, analyze }
 import ./nests
+import ./rates
 import ./report
 import ./sheet { Mistake }
 import ./survey { Survey }
-import ./visibility { Contests, MinSightings }
+import ./visibility { MinSightings }
 
 // Estimates orangutan density from the nests seen along survey lines.
 data Options {
   lines: cli.File,  // CSV with the columns line, habitat, length_km
   nests: cli.File,  // CSV with the columns nest, line, distance_m, exclude
+  rates: cli.File,  // CSV with the columns rate, habitat, estimate, se
   width: Width?,  // exclude nests farther than this from the line (default: the farthest 5%)
   min_sightings: MinSightings = 60,  // the fewest nests that a curve may be fitted to
 }
@@ -20,11 +22,11 @@ data Options {
 type Width = F64 where 0.001 <= it <= nests.farthest_metres, "must be from 0.001 to 20000000"
 
 Options is cli.Cli {
-  lines as "LINES", nests as "NESTS", width as "--width METRES"
+  lines as "LINES", nests as "NESTS", rates as "RATES", width as "--width METRES"
 }
 
 // Each case holds the message for the user.
-type Failure = bad_input(Text) | output_lost(Text)
+type Failure = no_estimate(Text) | bad_input(Text) | output_lost(Text)
 
 fn load<T: Owned>(file: cli.File, parse: fn(Str) -> T fails Mistake) -> T {
   text = io.read_text(file.path()) catch e { fail Failure.bad_input("{e.unquoted()}") }
@@ -34,25 +36,26 @@ fn load<T: Owned>(file: cli.File, parse: fn(Str) -> T fails Mistake) -> T {
   }
 }
 
-fn run(options: Options) {
+fn read_inputs(options: Options) -> Inputs {
   survey = load(options.lines, text => Survey.parse(text))
-  records = load(options.nests, text => nests.parse(text, survey))
-
-  width = options.width.map(given => nests.to_metres(given)) else nests.usual_width(records)
-  verdicts = nests.screen(records, width)
-  tallies = habitats.tally(survey, nests.sightings(verdicts))
-  contests = Contests.hold(tallies, width, options.min_sightings)
-
-  print([
-    report.effort(tallies, verdicts, width),
-    report.curves(tallies, contests),
-    report.exclusions(records, verdicts),
-  ])
+  Inputs {
+    survey,
+    nests: load(options.nests, text => nests.parse(text, survey)),
+    rates: load(options.rates, text => rates.parse(text, survey)),
+    width: options.width.map(given => nests.to_metres(given)),
+    min_sightings: options.min_sightings,
+  }
 }
 
-fn print(sections: [Text]) {
-  io.write_stdout(sections.join("\n")) catch e {
+fn run(options: Options) {
+  inputs = read_inputs(options)
+  results = analyze(inputs)
+  io.write_stdout(report.write(inputs, results)) catch e {
     fail Failure.output_lost("the report is incomplete: {e}")
+  }
+
+  if results.densities.any(density => density is none) {
+    fail Failure.no_estimate("not every habitat could be estimated: see the report's notes")
   }
 }
 
@@ -64,6 +67,7 @@ fn main() -> u8 {
   options = cli.read<Options>("nest-density") catch e { return cli.report(e) }
   run(options) catch failure {
     return match failure {
+      :no_estimate(message) => report_error(1, message)
       :bad_input(message) => report_error(2, message)
       :output_lost(message) => report_error(3, message)
     }

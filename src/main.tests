@@ -3,12 +3,25 @@ import server/scenarios { CommandResult, run_command, write_file }
 
 const lines_csv = "line,habitat,length_km\nP1,Peat,1\nP2,Peat,1.5\nH1,Hill,2\nH2,Hill,1\n"
 const nests_header = "nest,line,distance_m,exclude\n"
+const rates_csv = """
+  rate,habitat,estimate,se
+  share_building,,0.9,0.02
+  nests_per_day,,1.1,0.05
+  days_to_decay,,250,40
+  """
+
+// Nests on the peat's two lines, which thin out with distance.
+fn peat_nests(count: Int) -> Text {
+  var text: Text = nests_header
+  for at in 0..count { text += "n{at},P{1 + at % 2},{(at + at * at / 40) / 5},\n" }
+  text
+}
 
 fn with_tool(scene: fn()) {
   scenarios.run(
     main,
     autostart: false,
-    files: [("lines", lines_csv), ("nests", nests_header)],
+    files: [("lines", lines_csv), ("nests", nests_header), ("rates", rates_csv)],
     scene,
   )
 }
@@ -21,7 +34,17 @@ test "every line and every nest is accounted for" with scenarios {
   with_tool(() => {
     rows = "a,P1,3,\nb,P1,31.5,\nc,X9,2,\nd,H1,,\ne,H1,4,eagle's nest\na,P1,3,\nf,H2,30,\n"
     write_file("nests", nests_header + rows)
-    expect run_command("lines nests --width 30").stdout == """
+    expect run_command("lines nests rates --width 30").stdout == """
+      DENSITY PER KM²
+      Habitat  Nests  Orangutans
+      Peat         -           -
+      Hill         -           -
+
+      NOTES
+      Peat: no estimate, since the whole survey has fewer than the 60 nests that a curve needs.
+      Hill: no estimate, since the whole survey has fewer than the 60 nests that a curve needs.
+      Records with no distance or no known line: 2. Without them, density may be too low.
+
       SURVEY
       Nest records: 7 (2 counted, 5 excluded)
       Strip: 30 m on each side of the line
@@ -46,16 +69,42 @@ test "every line and every nest is accounted for" with scenarios {
 
 test "a mistake is reported with its file and row" with scenarios {
   with_tool(() => {
-    expect run_command("absent nests") == refusal("absent: no such file or folder")
+    expect run_command("absent nests rates") == refusal("absent: no such file or folder")
     write_file("lines", "{lines_csv}P1,Peat,1\n")
-    expect run_command("lines nests") == refusal("lines, row 6: line P1 is listed twice")
+    expect run_command("lines nests rates") == refusal("lines, row 6: line P1 is listed twice")
   })
 }
 
 test "an impossible width is refused" with scenarios {
   with_tool(() => {
     for width in ["0", "-5", "nan", "1e99"] {
-      expect run_command("lines nests --width {width}").exit_code == 2
+      expect run_command("lines nests rates --width {width}").exit_code == 2
     }
+  })
+}
+
+test "a small survey has no estimate unless the minimum is lowered, which only goes so far"
+    with scenarios {
+  with_tool(() => {
+    write_file("nests", peat_nests(59))
+    expect run_command("lines nests rates").exit_code == 1
+    expect run_command("lines nests rates --min-sightings 19").exit_code == 2
+
+    lowered = run_command("lines nests rates --min-sightings 40")
+    expect lowered.exit_code == 0
+    expect lowered.stdout.contains(
+      "Hill: it has fewer than 40 nests, so it uses the whole survey's"
+    )
+  })
+}
+
+test "a survey with no nests, or all at one distance, has no estimate" with scenarios {
+  with_tool(() => {
+    expect run_command("lines nests rates").exit_code == 1
+
+    write_file("nests", nests_header + List.filled_by(60, at => "n{at},P1,0,\n").join(""))
+    on_the_line = run_command("lines nests rates")
+    expect on_the_line.exit_code == 1
+    expect on_the_line.stdout.contains("Peat: no estimate, since no curve can be fitted")
   })
 }

@@ -1,11 +1,65 @@
-// Words the results. Each public function returns one section of the report.
+// Words the results.
+import printf
 import unicode
+import ./analysis { Analysis, Inputs }
 import ./fitting { Family }
 import ./habitats { Habitat }
 import ./nests { Metres, Nest, Reason, Verdict }
 import ./visibility { Contest, Contests }
 
-pub fn effort(habitats: [Habitat], verdicts: [Verdict], width: Metres?) -> Text {
+pub fn write(inputs: Inputs, results: Analysis) -> Text {
+  sections = [
+    densities(results),
+    notes(inputs, results),
+    effort(results.habitats, results.verdicts, results.width),
+    curves(results.habitats, results.contests),
+    exclusions(inputs.nests, results.verdicts),
+  ]
+  sections.filter(section => not section.is_empty()).join("\n")
+}
+
+fn densities(results: Analysis) -> Text {
+  var rows: List<List<Text>> = [["Habitat", "Nests", "Orangutans"]]
+  for at, habitat in results.habitats {
+    rows.push(match results.densities[at] {
+      some(density) => [habitat.name, density.nests.to_fixed(0), density.orangutans.to_fixed(2)]
+      none => [habitat.name, "-", "-"]
+    })
+  }
+
+  "DENSITY PER KM²\n" + unicode.format_table(rows, [:left, :right, :right])
+}
+
+// What a reader should know before trusting the numbers. It's empty if there's nothing to say.
+fn notes(inputs: Inputs, results: Analysis) -> Text {
+  var text = ""
+  for at, habitat in results.habitats {
+    name = printf.replace_control_chars(habitat.name)
+    if curve_note(results, at, inputs.min_sightings) is some(note) { text.add("{name}: {note}.\n") }
+  }
+
+  incomplete = results.verdicts.count(verdict => verdict is :excluded(:unknown_line | :no_distance))
+  if incomplete > 0 {
+    text.add("Records with no distance or no known line: {incomplete}. ")
+    text.add("Without them, density may be too low.\n")
+  }
+
+  if text.is_empty() { "" } else { "NOTES\n{text}" }
+}
+
+fn curve_note(results: Analysis, habitat: Int, minimum: Int) -> Text? {
+  contest = results.contests.for_habitat(habitat)
+    else return "no estimate, since the whole survey has fewer than the {minimum} nests that a curve needs"
+
+  if contest.winner() is none {
+    return "no estimate, since no curve can be fitted to the distances"
+  }
+
+  if results.contests.own[habitat] is not none { return none }
+  "it has fewer than {minimum} nests, so it uses the whole survey's visibility curve"
+}
+
+fn effort(habitats: [Habitat], verdicts: [Verdict], width: Metres?) -> Text {
   var rows: List<List<Text>> = [["Habitat", "Lines", "With no nests", "km", "Nests"]]
   for habitat in habitats {
     rows.push([
@@ -24,7 +78,7 @@ pub fn effort(habitats: [Habitat], verdicts: [Verdict], width: Metres?) -> Text 
   text + unicode.format_table(rows, [:left, :right, :right, :right, :right])
 }
 
-pub fn curves(habitats: [Habitat], contests: Contests) -> Text {
+fn curves(habitats: [Habitat], contests: Contests) -> Text {
   var rows: List<List<Text>> = [["Fitted to", "Nests", "Curve", "AIC", "Support", "Nests seen"]]
   for at, habitat in habitats {
     if contests.own[at] is some(contest) { rows.append(curve_rows(habitat.name, contest)) }
@@ -54,7 +108,7 @@ fn curve_rows(source: Str, contest: Contest) -> List<List<Text>> {
   })
 }
 
-pub fn exclusions(nests: [Nest], verdicts: [Verdict]) -> Text {
+fn exclusions(nests: [Nest], verdicts: [Verdict]) -> Text {
   var rows: List<List<Text>> = [["Row", "Nest", "Reason"]]
   for at, nest in nests {
     if verdicts[at] is :excluded(reason) { rows.push(["{nest.row}", nest.name, explain(reason)]) }

@@ -26,7 +26,13 @@ pub fn Survey.parse(text: Str) -> Survey {
 
 pub fn Survey.find_line(self, name: Str) -> Size? { @line_positions.get(key_of(name)) }
 
-pub fn Survey.find_habitat(self, name: Str) -> Size? { @habitat_positions.get(key_of(name)) }
+// Reads the habitat column of a row in another file.
+pub fn Survey.habitat_of(self, row: sheet.Row) -> Size {
+  name = row.text("habitat")
+  @find_habitat(name) else fail row.mistake("no line is in the habitat {name}")
+}
+
+fn Survey.find_habitat(self, name: Str) -> Size? { @habitat_positions.get(key_of(name)) }
 
 fn Survey.add_line(edit self, row: sheet.Row) {
   name = row.text("line")

@@ -1,0 +1,54 @@
+import ./ideal
+
+// Each orangutan has 180 nests standing.
+const rates_csv = """
+  rate,habitat,estimate,se
+  share_building,,0.9,0.009
+  nests_per_day,,1,0.02
+  days_to_decay,,200,20
+  """
+
+// Makes a survey of 1 km lines from each one's habitat and count of nests. The strip is 25 m on
+// each side, and 49.5% of its nests were seen.
+fn inputs_for(lines: [(Str, Size)]) -> Inputs {
+  var lines_csv = "line,habitat,length_km\n", nests_csv = "nest,line,distance_m,exclude\n"
+  for line, (habitat, count) in lines {
+    lines_csv.add("{line},{habitat},1\n")
+    for nest, x in ideal.distances(count, ideal.half_normal) {
+      nests_csv.add("{line}-{nest},{line},{25.0 * x},\n")
+    }
+  }
+
+  walked = Survey.parse(lines_csv)
+  Inputs {
+    survey: walked,
+    nests: nests.parse(nests_csv, walked),
+    rates: rates.parse(rates_csv, walked),
+    width: 25,
+    min_sightings: 60,
+  }
+}
+
+fn first_density(lines: [(Str, Size)]) -> Density {
+  analyze(inputs_for(lines)).densities[0] else panic("there's no curve")
+}
+
+test "density allows for missed nests and for how long a nest lasts" {
+  // 99 nests were seen of 200, in 0.1 km².
+  found = first_density([("Peat", 50), ("Peat", 49)])
+  expect found.nests.is_near(2000.0, 10.0)
+  expect found.orangutans.is_near(found.nests / 180.0, 1e-9)
+}
+
+test "walking as far again and seeing nothing halves the density" {
+  halved = first_density([("Peat", 80), ("Peat", 0)])
+  expect halved.nests.is_near(first_density([("Peat", 80)]).nests / 2.0, 1e-9)
+}
+
+test "a habitat that borrows a curve doesn't borrow nests" {
+  expect first_density([("Hill", 10), ("Peat", 90)]).nests.is_near(10.0 / 0.495 / 0.05, 3.0)
+}
+
+test "a survey with too few nests has no density" {
+  expect analyze(inputs_for([("Peat", each(0, 59))])).densities == [none]
+}

@@ -1,0 +1,65 @@
+// The rates that turn a number of nests into a number of orangutans.
+import ./sheet { Mistake }
+import ./survey { Survey }
+
+// These keep every product of rates well inside a float's range.
+const smallest = 0.000001
+const largest = 1_000_000.0
+
+pub table Rate   | highest: F64 {
+  share_building | 1.0
+  nests_per_day  | largest
+  days_to_decay  | largest
+}
+
+// One row of the rates file.
+pub data Measurement { row: Int, rate: Rate, value: F64, standard_error: F64 }
+
+// The measurements that apply in one habitat, one for each rate.
+pub type Rates { pub readonly measurements: List<Measurement> }
+
+// How many nests are standing at any time for each orangutan, counting infants that build none.
+pub fn Rates.nests_per_orangutan(self) -> F64 {
+  var product = 1.0
+  for measurement in @measurements { product *= measurement.value }
+  product
+}
+
+// Returns each habitat's rates. A row with no habitat is for those that have no row of their own.
+pub fn parse(text: Str, survey: Survey) -> List<Rates> {
+  var given = Map<(Rate, Size?), Measurement>()
+  sheet.each_row(text, ["rate", "habitat", "estimate", "se"], row => {
+    measurement = parse_measurement(row)
+    habitat = if row.optional_text("habitat") is none { none } else { survey.habitat_of(row) }
+    if given.get((measurement.rate, habitat)) is some(earlier) {
+      fail row.mistake("{measurement.rate.name} was already given in row {earlier.row}")
+    }
+
+    given[(measurement.rate, habitat)] = measurement
+  })
+
+  var by_habitat = List<Rates>()
+  for at, name in survey.habitats {
+    measurements = Rate.all.map(rate => {
+      given.get((rate, at))
+        else given.get((rate, none))
+        else fail Mistake { row: none, message: "there's no {rate.name} for {name}" }
+    })
+
+    by_habitat.push(Rates { measurements })
+  }
+
+  by_habitat
+}
+
+fn parse_measurement(row: sheet.Row) -> Measurement {
+  rate = Rate.from_name(row.text("rate").lower_ascii())
+    else fail row.mistake("rate must be one of {Rate.all.map(known => known.name).join(", ")}")
+
+  Measurement {
+    row: row.number,
+    rate,
+    value: row.quantity("estimate", smallest, rate.highest),
+    standard_error: row.quantity("se", 0.0, rate.highest),
+  }
+}
