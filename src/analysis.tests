@@ -1,4 +1,5 @@
 import ./ideal
+import ./uncertainty { Range }
 
 // Each orangutan has 180 nests standing.
 const rates_csv = """
@@ -37,7 +38,7 @@ test "density allows for missed nests and for how long a nest lasts" {
   // 99 nests were seen of 200, in 0.1 km².
   found = first_density([("Peat", 50), ("Peat", 49)])
   expect found.nests.is_near(2000.0, 10.0)
-  expect found.orangutans.is_near(found.nests / 180.0, 1e-9)
+  expect found.orangutans.value.is_near(found.nests / 180.0, 1e-9)
 }
 
 test "walking as far again and seeing nothing halves the density" {
@@ -51,4 +52,32 @@ test "a habitat that borrows a curve doesn't borrow nests" {
 
 test "a survey with too few nests has no density" {
   expect analyze(inputs_for([("Peat", each(0, 59))])).densities == [none]
+}
+
+fn first_range(lines: [(Str, Size)]) -> Range {
+  first_density(lines).orangutans.range() else panic("there's no range")
+}
+
+test "the largest uncertainty is the counts if lines differ, and the decay time if many agree" {
+  expect first_range([("Peat", 90), ("Peat", 0), ("Peat", 10)]).largest_source == :nest_counts
+  expect first_range([("Peat", 250), ("Peat", 260), ("Peat", 255)]).largest_source == :decay_time
+}
+
+test "lines that agree by luck don't make a few nests look certain" {
+  range = first_range([("Hill", 1), ("Hill", 1), ("Hill", 1), ("Peat", 90)])
+  expect range.largest_source == :nest_counts
+  expect range.high > 10.0 * range.low
+}
+
+test "seeing no nests leaves room for orangutans, and less room after more walking" {
+  two_km = first_range([("Hill", 0), ("Hill", 0), ("Peat", 90)])
+  four_km = first_range([("Hill", 0), ("Hill", 0), ("Hill", 0), ("Hill", 0), ("Peat", 90)])
+  expect two_km.low == 0.0 and two_km.high > 3.68 / 0.495 / 0.1 / 180.0
+  expect four_km.high.is_near(two_km.high / 2.0, 1e-9)
+  expect two_km.largest_source == :nest_counts
+}
+
+test "one line gives a density but no range" {
+  found = first_density([("Peat", 80)]).orangutans
+  expect found.value > 0.0 and found.range() is none
 }

@@ -1,11 +1,17 @@
 // Turns a habitat's nest counts into orangutans per km².
+import math
 import ./habitats { Habitat }
 import ./nests { Metres }
 import ./rates { Rates }
+import ./uncertainty { Estimate, Factor, Margin }
 import ./visibility { Contest }
 
+// A team that should see this many nests sees none 2.5% of the time, if nests are scattered at
+// random.
+const most_nests_when_none_seen = 3.6888794541139363
+
 // Both are per km².
-pub data Density { nests: F64, orangutans: F64 }
+pub data Density { nests: F64, orangutans: Estimate }
 
 // Returns none if the contest has no winner.
 pub fn estimate(habitat: Habitat, width: Metres, contest: Contest, rates: Rates) -> Density? {
@@ -13,6 +19,53 @@ pub fn estimate(habitat: Habitat, width: Metres, contest: Contest, rates: Rates)
 
   // The team saw as many nests as there are in this area. The strip is on both sides of the line.
   effective_km2 = 2.0 * F64(width) / 1000.0 * F64(habitat.surveyed) * fit.share_seen
-  nests = F64(habitat.nest_count()) / effective_km2
-  Density { nests, orangutans: nests / rates.nests_per_orangutan() }
+  per_nest_seen = 1.0 / (effective_km2 * rates.nests_per_orangutan())
+
+  var factors = rates.measurements.map(measurement => measurement.factor())
+  factors.push(Factor {
+    source: :curve_fit,
+    cv: fit.cv,
+    degrees_of_freedom: F64(fit.degrees_of_freedom),
+  })
+
+  factors.push(Factor { source: :curve_choice, cv: contest.disagreement_with(fit) })
+
+  Density {
+    nests: F64(habitat.nest_count()) / effective_km2,
+    orangutans: from_counts(habitat, per_nest_seen, factors),
+  }
+}
+
+// `factors` are the uncertainties in `per_nest_seen`, the density that each nest stands for.
+fn from_counts(habitat: Habitat, per_nest_seen: F64, factors: [Factor]) -> Estimate {
+  // One line says nothing about how much lines differ, so any range would look too sure.
+  claim (result.margins is none) == (habitat.lines.size < 2)
+
+  value = F64(habitat.nest_count()) * per_nest_seen
+  if habitat.lines.size < 2 { return Estimate { value, margins: none } }
+  if habitat.nest_count() > 0 {
+    return Estimate.of_product(value, factors + [count_factor(habitat)])
+  }
+
+  most = Estimate.of_product(most_nests_when_none_seen * per_nest_seen, factors).range()
+    else panic("a product has a range")
+  Estimate { value, margins: [Margin { source: :nest_counts, below: 0.0, above: most.high }] }
+}
+
+// The uncertainty in nests per km, by estimator R2 of Fewster and others (2009).
+fn count_factor(habitat: Habitat) -> Factor {
+  line_count = F64(habitat.lines.size)
+  nest_count = F64(habitat.nest_count())
+  per_km = nest_count / F64(habitat.surveyed)
+  scatter =
+    math.sum_of(habitat.lines, line => (F64(line.nest_count) - per_km * F64(line.length)).powi(2))
+
+  // A few lines can agree by luck, so the variance is never taken to be less than a Poisson
+  // count's.
+  variance = max(scatter * line_count / (line_count - 1.0), nest_count)
+  Factor {
+    source: :nest_counts,
+    cv: variance.sqrt() / nest_count,
+    degrees_of_freedom: line_count - 1.0,
+  }
 }

@@ -36,9 +36,9 @@ test "every line and every nest is accounted for" with scenarios {
     write_file("nests", nests_header + rows)
     expect run_command("lines nests rates --width 30").stdout == """
       DENSITY PER KM²
-      Habitat  Nests  Orangutans
-      Peat         -           -
-      Hill         -           -
+      Habitat  Nests  Orangutans  95% range  Largest uncertainty
+      Peat         -           -          -  -
+      Hill         -           -          -  -
 
       NOTES
       Peat: no estimate, since the whole survey has fewer than the 60 nests that a curve needs.

@@ -1,19 +1,24 @@
 // The rates that turn a number of nests into a number of orangutans.
 import ./sheet { Mistake }
 import ./survey { Survey }
+import ./uncertainty { Factor, Source }
 
 // These keep every product of rates well inside a float's range.
 const smallest = 0.000001
 const largest = 1_000_000.0
 
-pub table Rate   | highest: F64 {
-  share_building | 1.0
-  nests_per_day  | largest
-  days_to_decay  | largest
+pub table Rate   | highest: F64 | source: Source {
+  share_building | 1.0          | :share_building
+  nests_per_day  | largest      | :building_rate
+  days_to_decay  | largest      | :decay_time
 }
 
 // One row of the rates file.
 pub data Measurement { row: Int, rate: Rate, value: F64, standard_error: F64 }
+
+pub fn Measurement.factor(self) -> Factor {
+  Factor { source: @rate.source, cv: @standard_error / @value }
+}
 
 // The measurements that apply in one habitat, one for each rate.
 pub type Rates { pub readonly measurements: List<Measurement> }

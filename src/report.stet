@@ -5,6 +5,7 @@ import ./analysis { Analysis, Inputs }
 import ./fitting { Family }
 import ./habitats { Habitat }
 import ./nests { Metres, Nest, Reason, Verdict }
+import ./uncertainty { Estimate }
 import ./visibility { Contest, Contests }
 
 pub fn write(inputs: Inputs, results: Analysis) -> Text {
@@ -18,16 +19,27 @@ pub fn write(inputs: Inputs, results: Analysis) -> Text {
   sections.filter(section => not section.is_empty()).join("\n")
 }
 
+const estimate_headings: List<Text> = ["Orangutans", "95% range", "Largest uncertainty"]
+
 fn densities(results: Analysis) -> Text {
-  var rows: List<List<Text>> = [["Habitat", "Nests", "Orangutans"]]
+  var rows: List<List<Text>> = [["Habitat", "Nests"] + estimate_headings]
   for at, habitat in results.habitats {
-    rows.push(match results.densities[at] {
-      some(density) => [habitat.name, density.nests.to_fixed(0), density.orangutans.to_fixed(2)]
-      none => [habitat.name, "-", "-"]
-    })
+    density = results.densities[at]
+    nests = density.map(known => known.nests.to_fixed(0)) else "-"
+    rows.push([habitat.name, nests] + estimate_cells(density?.orangutans, places: 2))
   }
 
-  "DENSITY PER KM²\n" + unicode.format_table(rows, [:left, :right, :right])
+  "DENSITY PER KM²\n" + unicode.format_table(rows, [:left, :right, :right, :right])
+}
+
+fn estimate_cells(estimate: Estimate?, places: Int) -> List<Text> {
+  known = estimate else return ["-", "-", "-"]
+  range = known.range() else return [rounded(known.value, places), "-", "-"]
+  [
+    rounded(known.value, places),
+    "{rounded(range.low, places)} to {rounded(range.high, places)}",
+    "{range.largest_source.title} ({percent(range.largest_share)})",
+  ]
 }
 
 // What a reader should know before trusting the numbers. It's empty if there's nothing to say.
@@ -36,6 +48,9 @@ fn notes(inputs: Inputs, results: Analysis) -> Text {
   for at, habitat in results.habitats {
     name = printf.replace_control_chars(habitat.name)
     if curve_note(results, at, inputs.min_sightings) is some(note) { text.add("{name}: {note}.\n") }
+    if results.densities[at] is some(density) and density.orangutans.margins is none {
+      text.add("{name}: no range, since one line can't show how much nest counts vary.\n")
+    }
   }
 
   incomplete = results.verdicts.count(verdict => verdict is :excluded(:unknown_line | :no_distance))
@@ -130,3 +145,13 @@ fn explain(reason: Reason) -> Text {
 fn metres(distance: Metres) -> Text { "{distance.text().without_trailing_zeros()} m" }
 
 fn percent(fraction: F64) -> Text { "{(100.0 * fraction).to_fixed(0)}%" }
+
+// A small value gets more places, so that "very few" is never shown as "none".
+fn rounded(value: F64, places: Int) -> Text {
+  var shown = places
+  while 0.0 < value * 10.0.powi(shown) < 1.0 { shown += 1 }
+  value.to_fixed(shown)
+}
+
+expect [0.0, 0.0004, 0.5, 12.345678].map(value => rounded(value, 2))
+  == ["0.00", "0.0004", "0.50", "12.35"]

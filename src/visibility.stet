@@ -71,3 +71,12 @@ pub fn Contest.winner(self) -> Entry? { @entries.min_by(entry => entry.fit.aic) 
 pub fn Contest.support_for(self, entry: Entry) -> F64 {
   1.0 / math.sum(Libm.exp_each(@entries.map(rival => (entry.fit.aic - rival.fit.aic) / 2.0)))
 }
+
+// How far the curves' shares seen are from this fit's, as a fraction of it. It's a root mean
+// square, in which each curve counts by its support.
+pub fn Contest.disagreement_with(self, fit: Fit) -> F64 {
+  squares = @entries.map(
+    rival => @support_for(rival) * (rival.fit.share_seen / fit.share_seen - 1.0).powi(2)
+  )
+  math.sum(squares).sqrt()
+}

@@ -1,0 +1,78 @@
+// Estimates with 95% ranges, which remember where their uncertainty comes from.
+import math
+import ./libm { Libm }
+import ./special
+
+pub table Source | title: Str {
+  nest_counts    | "nest counts on the lines"
+  curve_fit      | "fit of the visibility curve"
+  curve_choice   | "choice of visibility curve"
+  share_building | "share that build nests"
+  building_rate  | "nest building rate"
+  decay_time     | "nest decay time"
+}
+
+// The uncertainty in one of the numbers that are multiplied or divided to make an estimate.
+pub data Factor {
+  source: Source,
+  cv: F64,  // The number's standard error, as a fraction of it.
+  degrees_of_freedom: F64 = F64.infinity(),
+}
+
+// One source's part in the distances from an estimate to the ends of its range. Independent parts
+// add up as the sides of a right triangle do.
+pub data Margin { source: Source, below: F64, above: F64 }
+
+// `margins` is none if the data can't show how uncertain the value is.
+pub data Estimate { value: F64, margins: List<Margin>? }
+
+pub data Range {
+  low: F64,
+  high: F64,
+  largest_source: Source,
+  largest_share: F64,  // That source's share of the variance.
+}
+
+// Gives a value its log-normal range, with Satterthwaite's degrees of freedom.
+pub fn Estimate.of_product(value: F64, factors: [Factor]) -> Estimate {
+  require factors.any(factor => factor.cv > 0.0)
+
+  variance = math.sum_of(factors, factor => factor.cv.powi(2))
+  degrees_of_freedom =
+    variance.powi(2) / math.sum_of(factors, factor => factor.cv.powi(4) / factor.degrees_of_freedom)
+  ratio = Libm.exp(special.student_95(degrees_of_freedom) * variance.log1p().sqrt())
+
+  margins = factors.map(factor => {
+    part = factor.cv / variance.sqrt()
+    Margin {
+      source: factor.source,
+      below: part * (value - value / ratio),
+      above: part * (value * ratio - value),
+    }
+  })
+
+  Estimate { value, margins }
+}
+
+pub fn Estimate.range(self) -> Range? {
+  margins = try @margins
+  below = math.sum_of(margins, margin => margin.below.powi(2)).sqrt()
+  above = math.sum_of(margins, margin => margin.above.powi(2)).sqrt()
+  largest_source =
+    Source.all.max_by(source => share_of(source, margins)) else panic("there are sources")
+
+  Range {
+    low: max(@value - below, 0.0),  // Rounding can take a very wide range just past zero.
+    high: @value + above,
+    largest_source,
+    largest_share: share_of(largest_source, margins),
+  }
+}
+
+fn share_of(source: Source, margins: [Margin]) -> F64 {
+  squared_width(margins.filter(margin => margin.source == source)) / squared_width(margins)
+}
+
+fn squared_width(margins: [Margin]) -> F64 {
+  math.sum_of(margins, margin => (margin.below + margin.above).powi(2))
+}

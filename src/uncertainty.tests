@@ -1,0 +1,23 @@
+fn range_of(estimate: Estimate) -> Range { estimate.range() else panic("there's no range") }
+
+test "a product's range is log-normal, and names its largest source" {
+  factors = [Factor { source: :nest_counts, cv: 0.3 }, Factor { source: :decay_time, cv: 0.4 }]
+  range = range_of(Estimate.of_product(2.0, factors))
+  ratio = (1.959964 * 1.25.ln().sqrt()).exp()
+  expect range.low.is_near(2.0 / ratio, 1e-5) and range.high.is_near(2.0 * ratio, 1e-5)
+  expect range.largest_source == :decay_time
+  expect range.largest_share.is_near(0.64, 1e-12)
+}
+
+test "few lines widen the range" {
+  // Half the variance has 1 degree of freedom, so the whole has 4.
+  counts = Factor { source: :nest_counts, cv: 0.1, degrees_of_freedom: 1.0 }
+  range = range_of(Estimate.of_product(1.0, [counts, Factor { source: :decay_time, cv: 0.1 }]))
+  expect range.high.is_near((2.776445 * 1.02.ln().sqrt()).exp(), 1e-5)
+}
+
+test "a range holds its estimate and stays finite, however wild the error" {
+  factor = Factor { source: :curve_fit, cv: each(1e-6, 1.0, 1e12), degrees_of_freedom: 1.0 }
+  range = range_of(Estimate.of_product(3.0, [factor]))
+  expect 0.0 <= range.low < 3.0 < range.high < F64.infinity()
+}
