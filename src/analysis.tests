@@ -81,3 +81,13 @@ test "one line gives a density but no range" {
   found = first_density([("Peat", 80)]).orangutans
   expect found.value > 0.0 and found.range() is none
 }
+
+test "the total is density times area, and allows for a large habitat where no nest was seen" {
+  lines: List<(Str, Size)> = [("Peat", 45), ("Peat", 40), ("Peat", 50), ("Hill", 0), ("Hill", 0)]
+  results = analyze(Inputs { ..inputs_for(lines), areas_km2: [10.0, 5000.0] })
+  peat = results.densities[0] else panic("there's no curve")
+  total = results.population?.total else panic("there's no total")
+  range = total.range() else panic("there's no range")
+  expect total.value.is_near(10.0 * peat.orangutans.value, 1e-9)
+  expect range.high > 5000.0 * 3.68 / 0.495 / 0.1 / 180.0
+}

@@ -24,11 +24,16 @@ pub fn estimate(habitat: Habitat, width: Metres, contest: Contest, rates: Rates)
   var factors = rates.measurements.map(measurement => measurement.factor())
   factors.push(Factor {
     source: :curve_fit,
+    origin: :curves,
     cv: fit.cv,
     degrees_of_freedom: F64(fit.degrees_of_freedom),
   })
 
-  factors.push(Factor { source: :curve_choice, cv: contest.disagreement_with(fit) })
+  factors.push(Factor {
+    source: :curve_choice,
+    origin: :curves,
+    cv: contest.disagreement_with(fit),
+  })
 
   Density {
     nests: F64(habitat.nest_count()) / effective_km2,

@@ -3,6 +3,7 @@ import cli
 import io
 import system
 import ./analysis { Inputs, analyze }
+import ./areas
 import ./nests
 import ./rates
 import ./report
@@ -15,6 +16,7 @@ data Options {
   lines: cli.File,  // CSV with the columns line, habitat, length_km
   nests: cli.File,  // CSV with the columns nest, line, distance_m, exclude
   rates: cli.File,  // CSV with the columns rate, habitat, estimate, se
+  areas: cli.File?,  // CSV with the columns habitat, area_km2, to estimate the population
   width: Width?,  // exclude nests farther than this from the line (default: the farthest 5%)
   min_sightings: MinSightings = 60,  // the fewest nests that a curve may be fitted to
 }
@@ -22,7 +24,11 @@ data Options {
 type Width = F64 where 0.001 <= it <= nests.farthest_metres, "must be from 0.001 to 20000000"
 
 Options is cli.Cli {
-  lines as "LINES", nests as "NESTS", rates as "RATES", width as "--width METRES"
+  lines as "LINES",
+  nests as "NESTS",
+  rates as "RATES",
+  areas as "--areas AREAS",
+  width as "--width METRES"
 }
 
 // Each case holds the message for the user.
@@ -42,6 +48,7 @@ fn read_inputs(options: Options) -> Inputs {
     survey,
     nests: load(options.nests, text => nests.parse(text, survey)),
     rates: load(options.rates, text => rates.parse(text, survey)),
+    areas_km2: options.areas.map(file => load(file, text => areas.parse(text, survey))),
     width: options.width.map(given => nests.to_metres(given)),
     min_sightings: options.min_sightings,
   }

@@ -17,7 +17,7 @@ pub table Rate   | highest: F64 | source: Source {
 pub data Measurement { row: Int, rate: Rate, value: F64, standard_error: F64 }
 
 pub fn Measurement.factor(self) -> Factor {
-  Factor { source: @rate.source, cv: @standard_error / @value }
+  Factor { source: @rate.source, origin: :rates_row(@row), cv: @standard_error / @value }
 }
 
 // The measurements that apply in one habitat, one for each rate.

@@ -1,7 +1,7 @@
 // Words the results.
 import printf
 import unicode
-import ./analysis { Analysis, Inputs }
+import ./analysis { Analysis, Inputs, Population }
 import ./fitting { Family }
 import ./habitats { Habitat }
 import ./nests { Metres, Nest, Reason, Verdict }
@@ -11,6 +11,7 @@ import ./visibility { Contest, Contests }
 pub fn write(inputs: Inputs, results: Analysis) -> Text {
   sections = [
     densities(results),
+    results.population.map(counted => population(results.habitats, counted)) else "",
     notes(inputs, results),
     effort(results.habitats, results.verdicts, results.width),
     curves(results.habitats, results.contests),
@@ -30,6 +31,16 @@ fn densities(results: Analysis) -> Text {
   }
 
   "DENSITY PER KM²\n" + unicode.format_table(rows, [:left, :right, :right, :right])
+}
+
+fn population(habitats: [Habitat], counted: Population) -> Text {
+  var rows: List<List<Text>> = [["Habitat"] + estimate_headings]
+  for at, habitat in habitats {
+    rows.push([habitat.name] + estimate_cells(counted.by_habitat[at], places: 0))
+  }
+
+  rows.push(["Total"] + estimate_cells(counted.total, places: 0))
+  "POPULATION\n" + unicode.format_table(rows, [:left, :right, :right])
 }
 
 fn estimate_cells(estimate: Estimate?, places: Int) -> List<Text> {

@@ -12,16 +12,21 @@ pub table Source | title: Str {
   decay_time     | "nest decay time"
 }
 
+// Where a number comes from, which says whether its error is the same in other habitats. All curves
+// are treated as erring together, since a pooled one shares its nests with the rest.
+pub type Origin = own_lines | curves | rates_row(Int)
+
 // The uncertainty in one of the numbers that are multiplied or divided to make an estimate.
 pub data Factor {
   source: Source,
+  origin: Origin = :own_lines,
   cv: F64,  // The number's standard error, as a fraction of it.
   degrees_of_freedom: F64 = F64.infinity(),
 }
 
 // One source's part in the distances from an estimate to the ends of its range. Independent parts
 // add up as the sides of a right triangle do.
-pub data Margin { source: Source, below: F64, above: F64 }
+pub data Margin { source: Source, origin: Origin = :own_lines, below: F64, above: F64 }
 
 // `margins` is none if the data can't show how uncertain the value is.
 pub data Estimate { value: F64, margins: List<Margin>? }
@@ -46,12 +51,47 @@ pub fn Estimate.of_product(value: F64, factors: [Factor]) -> Estimate {
     part = factor.cv / variance.sqrt()
     Margin {
       source: factor.source,
+      origin: factor.origin,
       below: part * (value - value / ratio),
       above: part * (value * ratio - value),
     }
   })
 
   Estimate { value, margins }
+}
+
+pub fn Estimate.times(self, scale: F64) -> Estimate {
+  var margins = @margins
+  if edit margins is some(known) {
+    for edit margin in known {
+      margin.below *= scale
+      margin.above *= scale
+    }
+  }
+
+  Estimate { value: @value * scale, margins }
+}
+
+// Adds up habitats' estimates. An error that they share adds up in full, and the rest partly
+// cancel.
+pub fn Estimate.of_sum(parts: [Estimate]) -> Estimate {
+  value = math.sum_of(parts, part => part.value)
+  var separate = List<Margin>(), common = Map<(Source, Origin), Margin>()
+  for part in parts {
+    margins = part.margins else return Estimate { value, margins: none }
+    for margin in margins {
+      if margin.origin is :own_lines {
+        separate.push(margin)
+      } else if edit common.get((margin.source, margin.origin)) is some(total) {
+        total.below += margin.below
+        total.above += margin.above
+      } else {
+        common[(margin.source, margin.origin)] = margin
+      }
+    }
+  }
+
+  Estimate { value, margins: separate + common.values() }
 }
 
 pub fn Estimate.range(self) -> Range? {
