@@ -11,16 +11,18 @@ pub type Curve =
   | cosine(depth: F64)                   // (1 + depth cos(pi x)) / (1 + depth)
 
 // The share of the strip's nests that are seen, which is the area under the curve.
-pub fn Curve.share_seen(self) -> F64 {
+pub fn Curve.share_seen(self) -> F64 { @area_up_to(1.0) }
+
+pub fn Curve.area_up_to(self, x: F64) -> F64 {
   match self {
-    :half_normal(scale) => scale * (pi / 2.0).sqrt() * Libm.erf(0.5.sqrt() / scale)
+    :half_normal(scale) => scale * (pi / 2.0).sqrt() * Libm.erf(0.5.sqrt() * x / scale)
     :hazard_rate(scale, shape) => {
       // This comes from integrating by parts.
-      edge_hazard = scale.pow(shape)
-      at_edge = 1.0 - Libm.exp(-edge_hazard)
-      at_edge + scale * special.upper_incomplete_gamma(1.0 - 1.0 / shape, edge_hazard)
+      hazard = (scale / x).pow(shape)
+      visibility = 1.0 - Libm.exp(-hazard)
+      x * visibility + scale * special.upper_incomplete_gamma(1.0 - 1.0 / shape, hazard)
     }
-    :cosine(depth) => 1.0 / (1.0 + depth)
+    :cosine(depth) => (x + depth * (pi * x).sin() / pi) / (1.0 + depth)
   }
 }
 

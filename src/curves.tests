@@ -20,6 +20,13 @@ test "the share seen is the area under the curve" {
   expect curve.share_seen().is_near(area, 1e-9)
 }
 
+test "part of the strip has its part of the area" {
+  curve = each(samples)
+  area = math.sum_of(curve.log_visibilities(midpoints()[..steps / 4]), y => y.exp()) / F64(steps)
+  expect curve.area_up_to(0.25).is_near(area, 1e-9)
+  expect curve.area_up_to(0.0) == 0.0
+}
+
 test "visibility is certain on the line, and never rises with distance" {
   curve = each(samples)
   expect curve.log_visibilities([0.0]) == [0.0]

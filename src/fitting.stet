@@ -17,7 +17,8 @@ pub data Fit {
   share_seen: ShareSeen,
   cv: F64,  // The standard error of `share_seen`, as a fraction of it.
   degrees_of_freedom: Int,
-  aic: F64,  // Akaike's information criterion. Lower is better.
+  aic: F64,       // Akaike's information criterion. Lower is better.
+  is_poor: Bool,  // Whether the nests stray from the curve by more than luck would explain.
 }
 
 // Below 2, a heap of distances that were rounded to zero can pull the curve into a spike.
@@ -36,12 +37,28 @@ pub fn fit(family: Family, distances: [F64]) -> Fit? {
   if distances.all(x => x == distances[0]) { return none }
 
   parameters = try family.likeliest_parameters(distances)
+  curve = family.curve(parameters)
   Fit {
-    share_seen: family.curve(parameters).share_seen(),
+    share_seen: curve.share_seen(),
     cv: try family.cv_of_share_seen(parameters, distances),
     degrees_of_freedom: distances.size - parameters.size,
     aic: 2.0 * (F64(parameters.size) - family.log_likelihood(parameters, distances)),
+    is_poor: is_poor_fit(curve, distances),
   }
+}
+
+// This is the Kolmogorov-Smirnov test at 5%. It errs toward passing, since the curve was fitted to
+// these same nests.
+fn is_poor_fit(curve: Curve, distances: [F64]) -> Bool {
+  count = F64(distances.size)
+  nests_per_area = count / curve.share_seen()
+  for nearer, x in distances.sorted_by(distance => distance) {
+    expected = nests_per_area * curve.area_up_to(x)
+    gap = max(expected - F64(nearer), F64(nearer + 1) - expected)
+    if gap > 1.36 * count.sqrt() { return true }
+  }
+
+  false
 }
 
 // Scales and shapes are searched by their logarithms.

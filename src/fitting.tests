@@ -35,6 +35,12 @@ test "a hazard-rate curve that collapses onto a heap of zeros is refused" {
   expect fit(:hazard_rate, List.filled(70, 0.0) + ideal.distances(30, ideal.half_normal)) is none
 }
 
+test "a heap of zeros makes every curve a poor fit" {
+  family = each(Family.all)
+  expect not fitted(family, ideal.distances(100, ideal.half_normal)).is_poor
+  expect fitted(family, ideal.distances(80, ideal.half_normal) + List.filled(20, 0.0)).is_poor
+}
+
 type Millimetres = Int where 0 <= it <= 50_000
 
 test "any distances give a usable fit or none" (family: Family, millimetres: List<Millimetres>) {

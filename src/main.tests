@@ -108,3 +108,13 @@ test "a survey with no nests, or all at one distance, has no estimate" with scen
     expect on_the_line.stdout.contains("Peat: no estimate, since no curve can be fitted")
   })
 }
+
+test "a heap of zeros, and a habitat with one line, each get a warning" with scenarios {
+  with_tool(() => {
+    write_file("lines", "{lines_csv}K1,Karst,1\n")
+    write_file("nests", peat_nests(70) + List.filled_by(30, at => "z{at},P1,0,\n").join(""))
+    printed = run_command("lines nests rates").stdout
+    expect printed.contains("Peat: its curve fits poorly")
+    expect printed.contains("Karst: no range") and not printed.contains("Peat: no range")
+  })
+}

@@ -58,10 +58,7 @@ fn notes(inputs: Inputs, results: Analysis) -> Text {
   var text = ""
   for at, habitat in results.habitats {
     name = printf.replace_control_chars(habitat.name)
-    if curve_note(results, at, inputs.min_sightings) is some(note) { text.add("{name}: {note}.\n") }
-    if results.densities[at] is some(density) and density.orangutans.margins is none {
-      text.add("{name}: no range, since one line can't show how much nest counts vary.\n")
-    }
+    for note in habitat_notes(results, at, inputs.min_sightings) { text.add("{name}: {note}.\n") }
   }
 
   incomplete = results.verdicts.count(verdict => verdict is :excluded(:unknown_line | :no_distance))
@@ -73,16 +70,27 @@ fn notes(inputs: Inputs, results: Analysis) -> Text {
   if text.is_empty() { "" } else { "NOTES\n{text}" }
 }
 
-fn curve_note(results: Analysis, habitat: Int, minimum: Int) -> Text? {
-  contest = results.contests.for_habitat(habitat)
-    else return "no estimate, since the whole survey has fewer than the {minimum} nests that a curve needs"
+fn habitat_notes(results: Analysis, habitat: Int, minimum: Int) -> List<Text> {
+  contest = results.contests.for_habitat(habitat) else return [
+    "no estimate, since the whole survey has fewer than the {minimum} nests that a curve needs",
+  ]
+  winner =
+    contest.winner() else return ["no estimate, since no curve can be fitted to the distances"]
 
-  if contest.winner() is none {
-    return "no estimate, since no curve can be fitted to the distances"
+  var found = List<Text>()
+  if results.contests.own[habitat] is none {
+    found.push("it has fewer than {minimum} nests, so it uses the whole survey's visibility curve")
   }
 
-  if results.contests.own[habitat] is not none { return none }
-  "it has fewer than {minimum} nests, so it uses the whole survey's visibility curve"
+  if winner.fit.is_poor {
+    found.push("its curve fits poorly, so the estimate may be far out. Look for rounded distances")
+  }
+
+  if results.densities[habitat] is some(density) and density.orangutans.margins is none {
+    found.push("no range, since one line can't show how much nest counts vary")
+  }
+
+  found
 }
 
 fn effort(habitats: [Habitat], verdicts: [Verdict], width: Metres?) -> Text {
