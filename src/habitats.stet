@@ -22,6 +22,13 @@ pub fn tally(survey: Survey, sightings: [Sighting]) -> List<Habitat> {
     habitat.surveyed == survey.lines.filter(line => line.habitat == at).sum(line => line.length)
   }
 
+  // Each habitat has as many nests as were counted on its lines.
+  claim every at, habitat in result {
+    habitat.nest_count() == range_list(0, survey.lines.size).sum(line => {
+      if survey.lines[line].habitat == at { sightings.count(seen => seen.line == line) } else { 0 }
+    })
+  }
+
   by_line = distances_by_line(survey.lines.size, sightings)
   List.filled_by(survey.habitats.size, at => gather(survey.habitats[at], at, survey.lines, by_line))
 }
