@@ -8,6 +8,8 @@
   of one habitat the borrowed curve would be its own.
 - **Does a nest's name identify it in the whole survey, or only on its line?** In the whole survey.
   A team that starts again from 1 on each line is asked to rename its nests.
+- **What range should a habitat with only one line have?** It gets a density and no range, and the
+  total then has none. One line can't show how much lines differ, so a range would look too sure.
 
 ## Rules that always hold
 1. Every line that we walked counts toward the distance surveyed, even if we saw no nest on it.
@@ -16,3 +18,21 @@
 4. A habitat with too few sightings never gets its own visibility curve.
 5. Allowing for missed nests never gives fewer nests than we saw.
 6. A range never looks surer than our data. Seeing no nests doesn't show that there are no orangutans.
+
+## Other rules
+- Files are UTF-8, with commas and decimal points. Other columns and blank rows are ignored.
+- Names match whatever their case or surrounding spaces. Lengths and distances round to a millimetre.
+- A nest with a blank distance or an unknown line is excluded, with a warning that density may be low.
+- A number that's unreadable, negative or physically absurd stops the run, as does a line, rate or
+  area that's given twice, missing for a habitat, or given for a habitat that has no lines.
+- A second row for a nest is excluded as a repeat if its line and distance agree with the first, and
+  stops the run if they don't. `exclude` applies to its own row, so it can settle which one counts.
+- The strip has one width for the whole survey, and a nest at its edge counts. Only counted nests go
+  toward the minimum for a curve.
+- The hazard-rate curve's shape is from 2 to 20. A curve that the distances can't determine drops out
+  of the contest, and if all do, there's no estimate.
+- If the chosen curve fails a Kolmogorov-Smirnov test at 5%, the estimate comes with a warning.
+- A range is log-normal, with Student's t, so two or three lines give a very wide one. Counts are
+  never taken to vary less than they would if nests were scattered at random.
+- Where no nest was seen, the range runs from 0 to the upper limit for 3.7 nests.
+- In the total, errors from the curves, or from one row of rates, add up in full across habitats.

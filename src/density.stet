@@ -6,8 +6,7 @@ import ./rates { Rates }
 import ./uncertainty { Estimate, Factor, Margin }
 import ./visibility { Contest }
 
-// A team that should see this many nests sees none 2.5% of the time, if nests are scattered at
-// random.
+// A team that should see this many nests sees none 2.5% of the time, if nests lie at random.
 const most_nests_when_none_seen = 3.6888794541139363
 
 // Both are per km².
@@ -65,8 +64,7 @@ fn count_factor(habitat: Habitat) -> Factor {
   scatter =
     math.sum_of(habitat.lines, line => (F64(line.nest_count) - per_km * F64(line.length)).powi(2))
 
-  // A few lines can agree by luck, so the variance is never taken to be less than a Poisson
-  // count's.
+  // A few lines can agree by luck, so the variance is at least a Poisson count's.
   variance = max(scatter * line_count / (line_count - 1.0), nest_count)
   Factor {
     source: :nest_counts,

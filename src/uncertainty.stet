@@ -72,8 +72,7 @@ pub fn Estimate.times(self, scale: F64) -> Estimate {
   Estimate { value: @value * scale, margins }
 }
 
-// Adds up habitats' estimates. An error that they share adds up in full, and the rest partly
-// cancel.
+// Adds up habitats' estimates. A shared error adds up in full, and the rest partly cancel.
 pub fn Estimate.of_sum(parts: [Estimate]) -> Estimate {
   value = math.sum_of(parts, part => part.value)
   var separate = List<Margin>(), common = Map<(Source, Origin), Margin>()
