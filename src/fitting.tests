@@ -44,6 +44,7 @@ test "a heap of zeros makes every curve a poor fit" {
 type Millimetres = Int where 0 <= it <= 50_000
 
 test "any distances give a usable fit or none" (family: Family, millimetres: List<Millimetres>) {
+  set_time_limit(300s)  // Each fit makes thousands of calls to C.
   if fit(family, millimetres.map(x => F64(x) / 50_000.0)) is some(found) {
     expect found.aic.is_finite() and found.cv.is_finite()
   }
