@@ -13,6 +13,44 @@ pub data Habitat {
 
 pub fn Habitat.nest_count(self) -> Size { @distances.size }
 
+// Whether a habitat has just its own lines, each with its own length and count, even if that's 0.
+pub spec fn has_own_lines(
+  habitat: Habitat,
+  position: Int,
+  lines: [Line],
+  sightings: [Sighting],
+) -> Bool {
+  own = range_list(0, lines.size).filter(at => lines[at].habitat == position)
+  habitat.surveyed == lines.filter(line => line.habitat == position).sum(line => line.length)
+    and habitat.lines.map(line => line.length) == own.map(at => lines[at].length)
+    and habitat.lines.map(line => line.nest_count)
+      == own.map(at => sightings.count(seen => seen.line == at))
+}
+
+// Whether a habitat has the distance of each nest on its lines, once, and no others.
+pub spec fn has_own_nests(
+  habitat: Habitat,
+  position: Int,
+  lines: [Line],
+  sightings: [Sighting],
+) -> Bool {
+  every distance: Metres {
+    habitat.distances.count_of(distance) == count_in(position, distance, lines, sightings)
+  }
+}
+
+// How many nests were seen at one distance from one habitat's lines.
+spec fn count_in(habitat: Int, distance: Metres, lines: [Line], sightings: [Sighting]) -> Int {
+  sightings.count(seen => {
+    seen.line < lines.size and lines[seen.line].habitat == habitat and seen.distance == distance
+  })
+}
+
+// How many nests were seen at one distance from one line.
+spec fn count_on(line: Int, distance: Metres, sightings: [Sighting]) -> Int {
+  sightings.count(seen => seen.line == line and seen.distance == distance)
+}
+
 // Returns the survey's habitats, in its order.
 pub fn tally(survey: Survey, sightings: [Sighting]) -> List<Habitat> {
   claim result.size == survey.habitats.size
@@ -29,8 +67,25 @@ pub fn tally(survey: Survey, sightings: [Sighting]) -> List<Habitat> {
     })
   }
 
+  claim every at, habitat in result {
+    habitat.name == survey.habitats[at]
+      and has_own_lines(habitat, at, survey.lines, sightings)
+      and has_own_nests(habitat, at, survey.lines, sightings)
+  }
+
+  all_seen: ProofOnly<List<Sighting>> = proof_only(sightings)
   by_line = distances_by_line(survey.lines.size, sightings)
-  List.filled_by(survey.habitats.size, at => gather(survey.habitats[at], at, survey.lines, by_line))
+  List.filled_by(survey.habitats.size, at => {
+    gather(survey.habitats[at], at, survey.lines, by_line, all_seen)
+  })
+}
+
+spec fn is_sorted_into(by_line: [List<Metres>], sightings: [Sighting]) -> Bool {
+  every line, distances in by_line {
+    distances.size == sightings.count(seen => seen.line == line) and every distance: Metres {
+      distances.count_of(distance) == count_on(line, distance, sightings)
+    }
+  }
 }
 
 fn distances_by_line(line_count: Size, sightings: [Sighting]) -> List<List<Metres>> {
@@ -42,13 +97,22 @@ fn distances_by_line(line_count: Size, sightings: [Sighting]) -> List<List<Metre
     result[line].size == sightings.count(sighting => sighting.line == line)
   }
 
+  claim is_sorted_into(result, sightings)
+
   var by_line = List.filled(line_count, List<Metres>())
   for sighting in sightings { by_line[sighting.line].push(sighting.distance) }
   by_line
 }
 
-fn gather(name: Str, position: Int, lines: [Line], by_line: [List<Metres>]) -> Habitat {
+fn gather(
+  name: Str,
+  position: Int,
+  lines: [Line],
+  by_line: [List<Metres>],
+  sightings: ProofOnly<List<Sighting>>,
+) -> Habitat {
   require by_line.size == lines.size
+  proved require is_sorted_into(by_line, sightings)
 
   // Each of the habitat's lines counts in full, whatever was seen on it.
   claim result.surveyed == lines.filter(line => line.habitat == position).sum(line => line.length)
@@ -59,8 +123,22 @@ fn gather(name: Str, position: Int, lines: [Line], by_line: [List<Metres>]) -> H
     if lines[at].habitat == position { by_line[at].size } else { 0 }
   })
 
+  claim result.name == name
+  claim has_own_lines(result, position, lines, sightings)
+  claim has_own_nests(result, position, lines, sightings)
+
   var habitat = Habitat { name, surveyed: 0, lines: [], distances: [] }
   for at, line in lines {
+    invariant habitat.lines.map(walked => walked.length)
+      == range_list(0, at).filter(i => lines[i].habitat == position).map(i => lines[i].length)
+    invariant habitat.lines.map(walked => walked.nest_count)
+      == range_list(0, at)
+        .filter(i => lines[i].habitat == position)
+        .map(i => sightings.count(seen => seen.line == i))
+    invariant has_own_nests(habitat, position, lines[..at], sightings)
+
+    proof one_more_line(position, lines, at, sightings)
+
     if line.habitat != position { continue }
     habitat.surveyed += line.length
     habitat.lines.push(WalkedLine { length: line.length, nest_count: by_line[at].size })
@@ -68,4 +146,14 @@ fn gather(name: Str, position: Int, lines: [Line], by_line: [List<Metres>]) -> H
   }
 
   habitat
+}
+
+proof fn one_more_line(habitat: Int, lines: [Line], at: Int, sightings: [Sighting]) {
+  require 0 <= at < lines.size
+
+  claim every distance: Metres {
+    count_in(habitat, distance, lines[..at + 1], sightings)
+      == count_in(habitat, distance, lines[..at], sightings)
+        + if lines[at].habitat == habitat { count_on(at, distance, sightings) } else { 0 }
+  }
 }

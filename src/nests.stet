@@ -142,6 +142,10 @@ pub fn screen(nests: [Nest], width: Metres?) -> List<Verdict> {
 
 pub fn sightings(verdicts: [Verdict]) -> List<Sighting> {
   claim result.size == verdicts.count(verdict => verdict is :counted(_))
+  claim every sighting: Sighting {
+    result.count_of(sighting)
+      == verdicts.count(verdict => verdict is :counted(seen) and seen == sighting)
+  }
 
   verdicts.filter_map(verdict => if verdict is :counted(sighting) { sighting } else { none })
 }
