@@ -1,4 +1,6 @@
 // What was walked and seen in each habitat.
+part proofs/habitats
+
 import ./nests { Metres, Sighting }
 import ./survey { Km, Line, Survey }
 
@@ -39,6 +41,17 @@ pub spec fn has_own_nests(
   }
 }
 
+// Whether `distances` has the distance of each nest, once, and no others.
+pub spec fn has_every_nest(distances: [Metres], sightings: [Sighting]) -> Bool {
+  every distance: Metres {
+    distances.count_of(distance) == sightings.count(seen => seen.distance == distance)
+  }
+}
+
+pub spec fn all_distances(habitats: [Habitat]) -> [Metres] {
+  habitats.flat_map(habitat => habitat.distances)
+}
+
 // How many nests were seen at one distance from one habitat's lines.
 spec fn count_in(habitat: Int, distance: Metres, lines: [Line], sightings: [Sighting]) -> Int {
   sightings.count(seen => {
@@ -73,6 +86,11 @@ pub fn tally(survey: Survey, sightings: [Sighting]) -> List<Habitat> {
       and has_own_nests(habitat, at, survey.lines, sightings)
   }
 
+  // Between them, the habitats lose no nest and repeat none.
+  claim has_every_nest(all_distances(result), sightings) by {
+    habitats_share_out(result, survey.lines, sightings, result.size)
+  }
+
   all_seen: ProofOnly<List<Sighting>> = proof_only(sightings)
   by_line = distances_by_line(survey.lines.size, sightings)
   List.filled_by(survey.habitats.size, at => {
@@ -98,6 +116,7 @@ fn distances_by_line(line_count: Size, sightings: [Sighting]) -> List<List<Metre
   }
 
   claim is_sorted_into(result, sightings)
+  claim every seen in sightings { seen.line < line_count }
 
   var by_line = List.filled(line_count, List<Metres>())
   for sighting in sightings { by_line[sighting.line].push(sighting.distance) }
@@ -146,14 +165,4 @@ fn gather(
   }
 
   habitat
-}
-
-proof fn one_more_line(habitat: Int, lines: [Line], at: Int, sightings: [Sighting]) {
-  require 0 <= at < lines.size
-
-  claim every distance: Metres {
-    count_in(habitat, distance, lines[..at + 1], sightings)
-      == count_in(habitat, distance, lines[..at], sightings)
-        + if lines[at].habitat == habitat { count_on(at, distance, sightings) } else { 0 }
-  }
 }

@@ -16,6 +16,9 @@ pub type Survey {
   habitat_positions: Map<NameKey, Size> = Map(),
   line_positions: Map<NameKey, Size> = Map(),
 }
+  // Every line is in one of the habitats, so none can drop out of the totals.
+  claim every line in @lines { line.habitat < @habitats.size }
+  claim every _, position in @habitat_positions { position < @habitats.size }
 
 pub fn Survey.parse(text: Str) -> Survey {
   var survey = Survey {}

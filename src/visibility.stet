@@ -1,7 +1,7 @@
 // Has the curves compete, and decides which nests each habitat's curve comes from.
 import math
 import ./fitting { Family, Fit }
-import ./habitats { Habitat }
+import ./habitats { Habitat, all_distances }
 import ./libm { Libm }
 import ./nests { Metres }
 
@@ -11,7 +11,27 @@ pub type MinSightings = Int where it >= 20
 pub data Entry { family: Family, fit: Fit }
 
 // A family that the nests don't determine has no entry.
-pub type Contest { pub readonly nest_count: Size, pub readonly entries: List<Entry> }
+pub type Contest {
+  pub readonly nest_count: Size,
+  pub readonly entries: List<Entry>,
+  distances: ProofOnly<List<F64>>,  // What the curves were fitted to.
+}
+  claim @nest_count == @distances.size
+
+// Whether there's a contest just if these nests are enough, and its curves were fitted to them.
+pub spec fn is_contest_of(
+  contest: Contest?,
+  distances: [Metres],
+  width: Metres?,
+  minimum: Int,
+) -> Bool {
+  match contest {
+    none => distances.size < minimum
+    some(held) => distances.size >= minimum
+      and width is some(edge)
+      and identical(held.distances, distances.map(distance => fraction_of(edge, distance)))
+  }
+}
 
 pub type Contests {
   pub readonly own: List<Contest?>,  // One for each habitat.
@@ -29,8 +49,21 @@ pub fn Contests.hold(habitats: [Habitat], width: Metres?, minimum: MinSightings)
   // Nor can too few nests get a curve some other way, as by being pooled with nothing.
   claim before fitting.fit(_, distances) { distances.size >= minimum }
 
+  // A habitat's own curves are fitted to its own nests, and the pooled ones to every habitat's.
+  claim every at, habitat in habitats {
+    is_contest_of(result.own[at], habitat.distances, width, minimum)
+  }
+
+  claim if habitats.any(habitat => habitat.nest_count() < minimum) {
+    is_contest_of(result.pooled, all_distances(habitats), width, minimum)
+  } else {
+    result.pooled is none
+  }
+
   var own = List<Contest?>(), everywhere = List<Metres>()
-  for habitat in habitats {
+  for at, habitat in habitats {
+    invariant everywhere == all_distances(habitats[..at])
+
     own.push(compete_if_enough(habitat.distances, width, minimum))
     everywhere.extend(habitat.distances)
   }
@@ -46,23 +79,30 @@ pub fn Contests.hold(habitats: [Habitat], width: Metres?, minimum: MinSightings)
 pub fn Contests.for_habitat(self, position: Int) -> Contest? { @own[position] else @pooled }
 
 fn compete_if_enough(distances: [Metres], width: Metres?, minimum: MinSightings) -> Contest? {
+  claim is_contest_of(result, distances, width, minimum)
+
   if distances.size < minimum { return none }
 
   edge = width else panic("a survey that has nests has a width")
-  compete(distances.map(distance => if edge == 0 { 0.0 } else { F64(distance) / F64(edge) }))
+  compete(distances.map(distance => fraction_of(edge, distance)))
+}
+
+fn fraction_of(edge: Metres, distance: Metres) -> F64 {
+  if edge == 0 { 0.0 } else { F64(distance) / F64(edge) }
 }
 
 // `distances` are fractions of the strip's width.
 pub fn compete(distances: [F64]) -> Contest {
   // Every curve gets exactly these nests, or their AICs couldn't be compared.
   claim before fitting.fit(_, given) { identical(given, distances) }
+  claim identical(result.distances, distances)
 
   var entries = List<Entry>()
   for family in Family.all {
     if fitting.fit(family, distances) is some(fit) { entries.push(Entry { family, fit }) }
   }
 
-  Contest { nest_count: distances.size, entries }
+  Contest { nest_count: distances.size, entries, distances: proof_only(distances) }
 }
 
 pub fn Contest.winner(self) -> Entry? { @entries.min_by(entry => entry.fit.aic) }

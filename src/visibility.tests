@@ -38,5 +38,6 @@ test "the curves' support adds up to 1" {
 
 test "nests that are all on the line leave no winner" {
   habitat = Habitat { ..habitat_with(0), distances: List.filled(60, Metres(0)) }
-  expect Contests.hold([habitat], 0, 60).own == [Contest { nest_count: 60, entries: [] }]
+  [some(contest)] = Contests.hold([habitat], 0, 60).own else panic("there's no contest")
+  expect contest.nest_count == 60 and contest.entries.is_empty()
 }
