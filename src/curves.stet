@@ -28,6 +28,8 @@ pub fn Curve.area_up_to(self, x: F64) -> F64 {
 
 // For each distance, the logarithm of the probability density that a nest that's seen is there.
 pub fn Curve.log_likelihoods(self, distances: [F64]) -> List<F64> {
+  claim result.size == distances.size
+
   log_share_seen = @share_seen().ln()
   @log_visibilities(distances).map(log_visibility => log_visibility - log_share_seen)
 }

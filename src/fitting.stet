@@ -34,6 +34,9 @@ const deepest_cosine = 0.999
 
 // `distances` are fractions of the strip's width. Returns none if they don't determine a curve.
 pub fn fit(family: Family, distances: [F64]) -> Fit? {
+  // No family leaves out a nest that suits it badly, which would flatter its AIC.
+  claim before Curve.log_likelihoods(_, given) { identical(given, distances) }
+
   if distances.all(x => x == distances[0]) { return none }
 
   parameters = try family.likeliest_parameters(distances)

@@ -97,6 +97,14 @@ pub fn compete(distances: [F64]) -> Contest {
   claim before fitting.fit(_, given) { identical(given, distances) }
   claim identical(result.distances, distances)
 
+  // Every family is tried, and each entry is what its own family's fit returned.
+  claim every family: Family { fitting.fit(family, _) called }
+  claim every entry in result.entries {
+    any fitting.fit(family, _) returned some(fit) {
+      family == entry.family and identical(fit, entry.fit)
+    }
+  }
+
   var entries = List<Entry>()
   for family in Family.all {
     if fitting.fit(family, distances) is some(fit) { entries.push(Entry { family, fit }) }
