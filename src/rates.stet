@@ -13,8 +13,8 @@ pub table Rate   | highest: F64 | source: Source {
   days_to_decay  | largest      | :decay_time
 }
 
-// One row of the rates file.
-pub data Measurement { row: Int, rate: Rate, value: F64, standard_error: F64 }
+// One row of the rates file. `habitat` is none if it's for any habitat.
+pub data Measurement { row: Int, rate: Rate, value: F64, standard_error: F64, habitat: Size? }
 
 pub fn Measurement.factor(self) -> Factor {
   Factor { source: @rate.source, origin: :rates_row(@row), cv: @standard_error / @value }
@@ -22,6 +22,8 @@ pub fn Measurement.factor(self) -> Factor {
 
 // The measurements that apply in one habitat, one for each rate.
 pub type Rates { pub readonly measurements: List<Measurement> }
+  claim @measurements.size == Rate.all.size
+  claim every at, measurement in @measurements { measurement.rate == Rate.all[at] }
 
 // How many nests are standing at any time for each orangutan, counting infants that build none.
 pub fn Rates.nests_per_orangutan(self) -> F64 {
@@ -32,15 +34,23 @@ pub fn Rates.nests_per_orangutan(self) -> F64 {
 
 // Returns each habitat's rates. A row with no habitat is for those that have no row of their own.
 pub fn parse(text: Str, survey: Survey) -> List<Rates> {
+  // No habitat gets a rate that was measured for another.
+  claim if succeeds {
+    result.size == survey.habitats.size and every at, rates in result {
+      rates.measurements.all(used => used.habitat is none or used.habitat == at)
+    }
+  }
+
   var given = Map<(Rate, Size?), Measurement>()
   sheet.each_row(text, ["rate", "habitat", "estimate", "se"], row => {
-    measurement = parse_measurement(row)
-    habitat = if row.optional_text("habitat") is none { none } else { survey.habitat_of(row) }
-    if given.get((measurement.rate, habitat)) is some(earlier) {
+    invariant every key, known in given { key == (known.rate, known.habitat) }
+
+    measurement = parse_measurement(row, survey)
+    if given.get((measurement.rate, measurement.habitat)) is some(earlier) {
       fail row.mistake("{measurement.rate.name} was already given in row {earlier.row}")
     }
 
-    given[(measurement.rate, habitat)] = measurement
+    given[(measurement.rate, measurement.habitat)] = measurement
   })
 
   var by_habitat = List<Rates>()
@@ -57,7 +67,7 @@ pub fn parse(text: Str, survey: Survey) -> List<Rates> {
   by_habitat
 }
 
-fn parse_measurement(row: sheet.Row) -> Measurement {
+fn parse_measurement(row: sheet.Row, survey: Survey) -> Measurement {
   rate = Rate.from_name(row.text("rate").lower_ascii())
     else fail row.mistake("rate must be one of {Rate.all.map(known => known.name).join(", ")}")
 
@@ -66,5 +76,6 @@ fn parse_measurement(row: sheet.Row) -> Measurement {
     rate,
     value: row.quantity("estimate", smallest, rate.highest),
     standard_error: row.quantity("se", 0.0, rate.highest),
+    habitat: if row.optional_text("habitat") is none { none } else { survey.habitat_of(row) },
   }
 }
