@@ -1,11 +1,12 @@
 // The whole calculation, from the records to each habitat's density and population.
-import ./density { Density }
-import ./habitats { Habitat }
+import ./density { Density, is_density_of }
+import ./fitting
+import ./habitats { Habitat, all_distances, has_every_nest, has_own_lines, has_own_nests }
 import ./nests { Metres, Nest, Verdict }
 import ./rates { Rates }
 import ./survey { Survey }
 import ./uncertainty { Estimate }
-import ./visibility { Contests, MinSightings }
+import ./visibility { Contests, MinSightings, is_contest_of }
 
 pub data Inputs {
   survey: Survey,
@@ -29,6 +30,45 @@ pub data Analysis {
 pub data Population { by_habitat: List<Estimate?>, total: Estimate? }
 
 pub fn analyze(inputs: Inputs) -> Analysis {
+  require inputs.rates.size == inputs.survey.habitats.size
+
+  // Each record is counted once, or excluded for a true reason, at the width that was asked for.
+  claim if inputs.width is not none { result.width == inputs.width }
+  claim nests.is_screened(result.verdicts, inputs.nests, result.width)
+
+  // Each habitat has all its own lines, and the nests that were counted on them.
+  spec lines = inputs.survey.lines
+  spec counted = nests.sightings(result.verdicts)
+  claim result.habitats.size == inputs.survey.habitats.size
+  claim every at, habitat in result.habitats {
+    habitat.name == inputs.survey.habitats[at]
+      and has_own_lines(habitat, at, lines, counted)
+      and has_own_nests(habitat, at, lines, counted)
+  }
+
+  // A habitat with enough sightings uses curves that were fitted to its own nests. One with too few
+  // uses those fitted to every counted nest, or has none if even those are too few.
+  claim has_every_nest(all_distances(result.habitats), counted)
+  claim result.contests.own.size == result.habitats.size
+  claim every at, habitat in result.habitats {
+    is_sparse = habitat.nest_count() < inputs.min_sightings
+    sample = if is_sparse { all_distances(result.habitats) } else { habitat.distances }
+    is_contest_of(result.contests.for_habitat(at), sample, result.width, inputs.min_sightings)
+  }
+
+  claim before fitting.fit(_, distances) { distances.size >= inputs.min_sightings }
+
+  // A habitat's density comes from its curves, and its own nests, distance surveyed and rates.
+  claim result.densities.size == result.habitats.size
+  claim every at, habitat in result.habitats {
+    if result.contests.for_habitat(at) is some(contest) {
+      result.width is some(edge)
+        and is_density_of(result.densities[at], habitat, edge, contest, inputs.rates[at])
+    } else {
+      result.densities[at] is none
+    }
+  }
+
   width = inputs.width else nests.usual_width(inputs.nests)
   verdicts = nests.screen(inputs.nests, width)
   tallies = habitats.tally(inputs.survey, nests.sightings(verdicts))

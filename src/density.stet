@@ -12,8 +12,30 @@ const most_nests_when_none_seen = 3.6888794541139363
 // Both are per km².
 pub data Density { nests: F64, orangutans: Estimate }
 
+// Whether these are README.md's two formulas, for this habitat, these rates and the winning curve.
+pub spec fn is_density_of(
+  density: Density?,
+  habitat: Habitat,
+  width: Metres,
+  contest: Contest,
+  rates: Rates,
+) -> Bool {
+  winner = contest.winner() else return density is none
+  found = density else return false
+  seen = F64(habitat.distances.size)
+  effective_km2 = 2.0 * F64(width) / 1000.0 * F64(habitat.surveyed) * winner.fit.share_seen
+  identical(found.nests, seen / effective_km2)
+    and identical(
+      found.orangutans.value,
+      seen * (1.0 / (effective_km2 * rates.nests_per_orangutan())),
+    )
+    and (found.orangutans.margins is none) == (habitat.lines.size < 2)
+}
+
 // Returns none if the contest has no winner.
 pub fn estimate(habitat: Habitat, width: Metres, contest: Contest, rates: Rates) -> Density? {
+  claim is_density_of(result, habitat, width, contest, rates)
+
   fit = (try contest.winner()).fit
 
   // The team saw as many nests as there are in this area. The strip is on both sides of the line.
@@ -44,6 +66,7 @@ pub fn estimate(habitat: Habitat, width: Metres, contest: Contest, rates: Rates)
 fn from_counts(habitat: Habitat, per_nest_seen: F64, factors: [Factor]) -> Estimate {
   // One line says nothing about how much lines differ, so any range would look too sure.
   claim (result.margins is none) == (habitat.lines.size < 2)
+  claim identical(result.value, F64(habitat.nest_count()) * per_nest_seen)
 
   value = F64(habitat.nest_count()) * per_nest_seen
   if habitat.lines.size < 2 { return Estimate { value, margins: none } }

@@ -104,6 +104,19 @@ spec fn are_repeats_counted(verdicts: [Verdict], nests: [Nest]) -> Bool {
   }
 }
 
+// All that `screen` claims, for the steps that come after it.
+pub spec fn is_screened(verdicts: [Verdict], nests: [Nest], width: Metres?) -> Bool {
+  verdicts.size == nests.size
+    and are_repeats_counted(verdicts, nests)
+    and every i in 0..nests.size {
+      is_true_of(verdicts[i], nests[i], width) and every j in 0..i {
+        if verdicts[i] is :counted(_) and verdicts[j] is :counted(_) {
+          nests[i].key != nests[j].key
+        }
+      }
+    }
+}
+
 // Returns a verdict for each nest, in the same order.
 pub fn screen(nests: [Nest], width: Metres?) -> List<Verdict> {
   claim result.size == nests.size

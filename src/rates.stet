@@ -25,10 +25,22 @@ pub type Rates { pub readonly measurements: List<Measurement> }
   claim @measurements.size == Rate.all.size
   claim every at, measurement in @measurements { measurement.rate == Rate.all[at] }
 
+spec fn product_of(measurements: [Measurement]) -> F64 {
+  last = measurements.last() else return 1.0
+  product_of(measurements[..measurements.size - 1]) * last.value
+}
+
 // How many nests are standing at any time for each orangutan, counting infants that build none.
 pub fn Rates.nests_per_orangutan(self) -> F64 {
+  claim identical(result, product_of(@measurements))
+
   var product = 1.0
-  for measurement in @measurements { product *= measurement.value }
+  for at, measurement in @measurements {
+    invariant identical(product, product_of(@measurements[..at]))
+
+    product *= measurement.value
+  }
+
   product
 }
 

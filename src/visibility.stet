@@ -113,7 +113,15 @@ pub fn compete(distances: [F64]) -> Contest {
   Contest { nest_count: distances.size, entries, distances: proof_only(distances) }
 }
 
-pub fn Contest.winner(self) -> Entry? { @entries.min_by(entry => entry.fit.aic) }
+pub fn Contest.winner(self) -> Entry? {
+  claim (result is none) == @entries.is_empty()
+  claim if result is some(best) {
+    @entries.any(entry => identical(entry, best))
+      and not @entries.any(rival => rival.fit.aic < best.fit.aic)
+  }
+
+  @entries.min_by(entry => entry.fit.aic)
+}
 
 // An entry's Akaike weight: its share of the evidence, from 0 to 1.
 pub fn Contest.support_for(self, entry: Entry) -> F64 {
