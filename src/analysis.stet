@@ -69,6 +69,12 @@ pub fn analyze(inputs: Inputs) -> Analysis {
     }
   }
 
+  claim match inputs.areas_km2 {
+    none => result.population is none
+    some(areas) =>
+      result.population is some(found) and is_population_of(found, result.densities, areas)
+  }
+
   width = inputs.width else nests.usual_width(inputs.nests)
   verdicts = nests.screen(inputs.nests, width)
   tallies = habitats.tally(inputs.survey, nests.sightings(verdicts))
@@ -81,7 +87,23 @@ pub fn analyze(inputs: Inputs) -> Analysis {
   Analysis { width, verdicts, habitats: tallies, contests, densities, population }
 }
 
+// Whether each habitat's density is multiplied by its own area, and no total leaves a habitat out.
+spec fn is_population_of(population: Population, densities: [Density?], areas_km2: [F64]) -> Bool {
+  population.by_habitat.size == densities.size
+    and (population.total is none) == densities.any(density => density is none)
+    and every at, density in densities {
+      match density {
+        none => population.by_habitat[at] is none
+        some(known) => at < areas_km2.size
+          and population.by_habitat[at] is some(estimate)
+          and identical(estimate.value, known.orangutans.value * areas_km2[at])
+      }
+    }
+}
+
 fn count_population(densities: [Density?], areas_km2: [F64]) -> Population {
+  claim is_population_of(result, densities, areas_km2)
+
   by_habitat = List.filled_by(densities.size, at => {
     densities[at].map(known => known.orangutans.times(areas_km2[at]))
   })

@@ -36,6 +36,27 @@ pub spec fn is_density_of(
 pub fn estimate(habitat: Habitat, width: Metres, contest: Contest, rates: Rates) -> Density? {
   claim is_density_of(result, habitat, width, contest, rates)
 
+  // The range allows for each rate, the curve's fit and choice, and this habitat's own lines.
+  claim before Estimate.of_product(_, factors) {
+    every measurement in rates.measurements {
+      factors.any(factor => identical(factor, measurement.factor()))
+    }
+  }
+
+  claim before Estimate.of_product(_, factors) {
+    contest.winner() is some(best)
+      and factors.any(factor => factor.source == :curve_fit and identical(factor.cv, best.fit.cv))
+      and factors.any(factor => factor.source == :curve_choice)
+  }
+
+  claim before Estimate.of_product(_, factors) {
+    if habitat.nest_count() > 0 {
+      any count_factor(given) returned counts {
+        identical(given, habitat) and factors.any(factor => identical(factor, counts))
+      }
+    }
+  }
+
   fit = (try contest.winner()).fit
 
   // The team saw as many nests as there are in this area. The strip is on both sides of the line.

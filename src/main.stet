@@ -4,12 +4,16 @@ import io
 import system
 import ./analysis { Inputs, analyze }
 import ./areas
+import ./fitting
 import ./nests
 import ./rates
 import ./report
 import ./sheet { Mistake }
 import ./survey { Survey }
 import ./visibility { MinSightings }
+
+// No curve is fitted except where the rules about it are proved.
+claim never uses fitting.fit except [analyze]
 
 // Estimates orangutan density from the nests seen along survey lines.
 data Options {
@@ -55,6 +59,12 @@ fn read_inputs(options: Options) -> Inputs {
 }
 
 fn run(options: Options) {
+  // The report is of one analysis, with the minimum that was asked for.
+  claim before analyze(inputs) { inputs.min_sightings == options.min_sightings }
+  claim before report.write(inputs, results) {
+    any analyze(given) returned found { identical(given, inputs) and identical(found, results) }
+  }
+
   inputs = read_inputs(options)
   results = analyze(inputs)
   io.write_stdout(report.write(inputs, results)) catch e {

@@ -42,6 +42,10 @@ pub data Range {
 pub fn Estimate.of_product(value: F64, factors: [Factor]) -> Estimate {
   require factors.any(factor => factor.cv > 0.0)
 
+  claim identical(result.value, value)
+  claim result.margins is some(margins)
+    and margins.map(margin => margin.source) == factors.map(factor => factor.source)
+
   variance = math.sum_of(factors, factor => factor.cv.powi(2))
   degrees_of_freedom =
     variance.powi(2) / math.sum_of(factors, factor => factor.cv.powi(4) / factor.degrees_of_freedom)
@@ -74,6 +78,9 @@ pub fn Estimate.times(self, scale: F64) -> Estimate {
 
 // Adds up habitats' estimates. A shared error adds up in full, and the rest partly cancel.
 pub fn Estimate.of_sum(parts: [Estimate]) -> Estimate {
+  // A total with a range would hide that one of its parts has none.
+  claim (result.margins is none) == parts.any(part => part.margins is none)
+
   value = math.sum_of(parts, part => part.value)
   var separate = List<Margin>(), common = Map<(Source, Origin), Margin>()
   for part in parts {
