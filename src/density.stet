@@ -36,6 +36,14 @@ pub spec fn is_density_of(
 pub fn estimate(habitat: Habitat, width: Metres, contest: Contest, rates: Rates) -> Density? {
   claim is_density_of(result, habitat, width, contest, rates)
 
+  // Allowing for missed nests never gives fewer than were seen. The bounds keep the floats normal.
+  claim if result is some(found) and contest.winner() is some(best) and habitat.nest_count() > 0 {
+    strip_km2 = 2.0 * F64(width) / 1000.0 * F64(habitat.surveyed)
+    if 1e-12 <= strip_km2 <= 1e20 and best.fit.share_seen >= 1e-20 {
+      found.nests >= F64(habitat.nest_count()) / strip_km2
+    }
+  }
+
   // The range allows for each rate, the curve's fit and choice, and this habitat's own lines.
   claim before Estimate.of_product(_, factors) {
     every measurement in rates.measurements {

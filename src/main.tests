@@ -118,3 +118,14 @@ test "a heap of zeros, and a habitat with one line, each get a warning" with sce
     expect printed.contains("Karst: no range") and not printed.contains("Peat: no range")
   })
 }
+
+test "one nest in a long walk isn't shown as none" with scenarios {
+  with_tool(() => {
+    write_file("lines", "{lines_csv}K1,Karst,100\n")
+    write_file("nests", peat_nests(70) + "k,K1,3,\n")
+    printed = run_command("lines nests rates").stdout
+    row = printed.lines().first_where(line => line.starts_with("Karst"))
+      else panic("there's no row")
+    expect row.words().get(1) == "0.2"
+  })
+}

@@ -26,7 +26,7 @@ fn densities(results: Analysis) -> Text {
   var rows: List<List<Text>> = [["Habitat", "Nests"] + estimate_headings]
   for at, habitat in results.habitats {
     density = results.densities[at]
-    nests = density.map(known => known.nests.to_fixed(0)) else "-"
+    nests = density.map(known => rounded(known.nests, 0)) else "-"
     rows.push([habitat.name, nests] + estimate_cells(density?.orangutans, places: 2))
   }
 
