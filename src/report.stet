@@ -48,7 +48,7 @@ fn estimate_cells(estimate: Estimate?, places: Int) -> List<Text> {
   range = known.range() else return [rounded(known.value, places), "-", "-"]
   [
     rounded(known.value, places),
-    "{rounded(range.low, places)} to {rounded(range.high, places)}",
+    rounded_range(range.low, range.high, places),
     "{range.largest_source.title} ({percent(range.largest_share)})",
   ]
 }
@@ -170,6 +170,16 @@ fn rounded(value: F64, places: Int) -> Text {
   var shown = places
   while 0.0 < value * 10.0.powi(shown) < 1.0 { shown += 1 }
   value.to_fixed(shown)
+}
+
+// A narrow range gets more places, so that it's never shown as one exact number.
+fn rounded_range(low: F64, high: F64, places: Int) -> Text {
+  var shown = places
+  while low < high and rounded(low, shown).to_float() == rounded(high, shown).to_float() {
+    shown += 1
+  }
+
+  "{rounded(low, shown)} to {rounded(high, shown)}"
 }
 
 expect [0.0, 0.0004, 0.5, 12.345678].map(value => rounded(value, 2))

@@ -1,0 +1,18 @@
+import ./uncertainty { Margin }
+
+fn shown_range(value: F64, margin: F64, places: Int) -> Text {
+  margins: List<Margin> = [Margin { source: :nest_counts, below: margin, above: margin }]
+  estimate_cells(Estimate { value, margins }, places)[1]
+}
+
+test "rounding doesn't shrink a range to a single number" {
+  expect shown_range(0.02, 0.004, 2) == "0.016 to 0.024"
+  expect shown_range(2.0, 0.4, 0) == "1.6 to 2.4"
+  expect shown_range(2.0, 0.6, 0) == "1 to 3"
+}
+
+test "a range's two ends are always shown apart" (thousandths: u16, margin: u8) {
+  shown = shown_range(F64(thousandths) / 1000.0, (F64(margin) + 1.0) / 1e4, each(0, 2))
+  (low, some(high)) = shown.cut_text(" to ") else panic("it isn't a range")
+  expect (low.to_float() else panic("no number")) < (high.to_float() else panic("no number"))
+}
