@@ -1,3 +1,4 @@
+import random
 import ./ideal
 
 fn fitted(family: Family, distances: [F64]) -> Fit { fit(family, distances) else panic("no fit") }
@@ -48,4 +49,74 @@ test "any distances give a usable fit or none" (family: Family, millimetres: Lis
   if fit(family, millimetres.map(x => F64(x) / 50_000.0)) is some(found) {
     expect found.aic.is_finite() and found.cv.is_finite()
   }
+}
+
+// Stet's own functions, which spare a search its thousands of calls to another process.
+type LocalLibm {}
+
+LocalLibm is Libm {
+  fn erf(self, x: F64) -> F64 { x.erf() }
+  fn exp(self, x: F64) -> F64 { x.exp() }
+  fn exp_each(self, xs: [F64]) -> List<F64> { xs.map(x => x.exp()) }
+  fn lgamma(self, x: F64) -> F64 { x.ln_gamma() }
+}
+
+fn in_strip(decimetres: [Int]) -> List<F64> { decimetres.map(x => F64(x) / 300.0) }
+
+// The hazard-rate curve's highest log likelihood, on plain grids far finer than the search's scan.
+fn finely_searched(distances: [F64]) -> F64 {
+  var best = -F64.infinity()
+  for step in 0..=40 {
+    shape = 2.0 * 10.0.pow(F64(step) / 40.0)
+    scales = List.filled_by(45, i => 0.04 * 1.1.powi(i))
+    rough = scales.max_by(scale => hazard_likelihood(scale, shape, distances))
+      else panic("there are scales")
+    for i in -10..=10 {
+      best = max(best, hazard_likelihood(rough * 1.01.powi(i), shape, distances))
+    }
+  }
+
+  best
+}
+
+fn hazard_likelihood(scale: F64, shape: F64, distances: [F64]) -> F64 {
+  math.sum(Curve.hazard_rate(scale, shape).log_likelihoods(distances))
+}
+
+// How much log likelihood the search left unfound. The AIC is too high by twice this.
+fn shortfall(distances: [F64]) -> F64 {
+  finely_searched(distances) - (2.0 - fitted(:hazard_rate, distances).aic / 2.0)
+}
+
+test "of two hills in the hazard-rate likelihood, the higher is taken" with Libm = LocalLibm {} {
+  // The lower hill has 36% seen.
+  distances = in_strip([
+    1, 2, 3, 3, 4, 7, 8, 10, 11, 12, 12, 15, 15, 16, 17, 18, 20, 20, 21, 26, 26, 27, 27, 28, 29,
+    30, 33, 35, 37, 39, 39, 40, 40, 41, 42, 43, 44, 45, 45, 46, 48, 51, 55, 61, 62, 63, 64, 64,
+    76, 78, 81, 92, 97, 97, 99, 100, 102, 105, 107, 115,
+  ])
+  expect shortfall(distances) < 1e-6
+  expect fitted(:hazard_rate, distances).share_seen.is_near(0.251, 0.001)
+}
+
+test "a hill that the scan doesn't show is missed, but it's barely higher"
+    with Libm = LocalLibm {} {
+  // The search gives 40% seen, where the likeliest curve has 51%.
+  distances =
+    in_strip([1, 3, 3, 9, 12, 13, 28, 32, 43, 53, 89, 92, 101, 104, 105, 114, 142, 165, 220, 223])
+  expect shortfall(distances) < 0.02
+}
+
+test "on drawn surveys, the search falls little short of a far finer one" with Libm = LocalLibm {} {
+  set_time_limit(300s)
+  var rng = random.new(each(0..400)), distances = List<F64>()
+  count = 20 + rng.below(81)
+  scale = 0.2 + 0.6 * rng.float()
+  power = 2 + rng.below(3)
+  while distances.size < count {
+    x = F64(rng.below(301)) / 300.0
+    if rng.float() < (-(x / scale).powi(power)).exp() { distances.push(x) }
+  }
+
+  expect shortfall(distances) < 0.05
 }
