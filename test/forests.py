@@ -1,0 +1,53 @@
+"""Walks lines in simulated forests, and runs the program on what was seen."""
+import os
+import random
+import re
+import subprocess
+from concurrent.futures import ThreadPoolExecutor
+from pathlib import Path
+from statistics import mean
+from tempfile import TemporaryDirectory
+
+WIDTH_M = 30
+AREA_KM2 = 1000
+
+
+def walk(km, nests_per_km2, visibility):
+    """Yields the distances of the nests that are seen from one line."""
+    per_km = nests_per_km2 * 2 * WIDTH_M / 1000
+    along = random.expovariate(per_km)
+    while along < km:
+        distance = random.uniform(0, WIDTH_M)
+        if random.random() < visibility(distance):
+            yield distance
+        along += random.expovariate(per_km)
+
+
+def estimate(habitats, lines, nests, rates):
+    """Takes each file's rows, and returns the estimate, low and high for each population."""
+    areas = ["habitat,area_km2"] + [f"{habitat},{AREA_KM2}" for habitat in habitats]
+    with TemporaryDirectory(dir=".") as folder:
+        for name, rows in dict(lines=lines, nests=nests, rates=rates, areas=areas).items():
+            Path(folder, name).write_text("\n".join(rows))
+        report = subprocess.check_output(
+            [os.environ["PROGRAM"], "lines", "nests", "rates", "--areas", "areas"],
+            cwd=folder, encoding="utf-8")
+
+    counted, excluded = map(int, re.search(r"(\d+) counted, (\d+) excluded", report).groups())
+    assert counted + excluded == len(nests) - 1
+    assert excluded == report.count("outside the strip")
+    rows = re.findall(r"^(\w+) +(\S+) +(\S+) to (\S+)", report.split("\n\n")[1], re.MULTILINE)
+    return {name: [float(number) for number in numbers] for name, *numbers in rows}
+
+
+def estimate_each(surveys):
+    with ThreadPoolExecutor(4) as pool:
+        return list(pool.map(lambda survey: estimate(*survey), surveys))
+
+
+def judge(surveys, name, truth):
+    """Returns the mean estimate as a share of the truth, and the share of ranges that hold it."""
+    ratio = mean(found[name][0] for found in surveys) / truth
+    coverage = mean(found[name][1] <= truth <= found[name][2] for found in surveys)
+    print(f"{name}: {ratio:.3f} of the truth, which {coverage:.1%} of ranges hold")
+    return ratio, coverage
