@@ -21,7 +21,7 @@
 5. Allowing for missed nests never gives fewer nests than we saw.
 6. A range never looks surer than our data. Seeing no nests doesn't show that there are no orangutans.
    This stops at the method's assumptions. A borrowed curve is taken to suit its habitat, and where it
-   doesn't, the range is far too sure. With only two lines, it's somewhat too sure.
+   doesn't, the range is far too sure. With two lines or a handful of nests, it's somewhat too sure.
 
 ## Other rules
 - Files are UTF-8, with commas and decimal points. Other columns and blank rows are ignored.
@@ -38,5 +38,6 @@
 - If the chosen curve fails a Kolmogorov-Smirnov test at 5%, the estimate comes with a warning.
 - A range is log-normal, with Student's t, so two or three lines give a very wide one. Counts are
   never taken to vary less than they would if nests were scattered at random.
+- A number gets more decimal places if it would otherwise be shown as 0, or as both ends of a range.
 - Where no nest was seen, the range runs from 0 to the upper limit for 3.7 nests.
 - In the total, errors from the curves, or from one row of rates, add up in full across habitats.

@@ -129,3 +129,82 @@ test "one nest in a long walk isn't shown as none" with scenarios {
     expect row.words().get(1) == "0.2"
   })
 }
+
+// With so few values, rows often repeat one another. X9 isn't in the lines file.
+type LineName = p1 | p2 | h1 | x9
+
+table Place | cell: Str {
+  blank     | ""
+  near      | "3"
+  edge      | "30.0"
+  beyond    | "30.001"
+}
+
+type NestName = a | b | c | d | e
+
+data Record {
+  name: NestName,
+  line: LineName,
+  place: Place,
+  is_struck_out: Bool,
+  is_upper_case: Bool,
+}
+
+type Records = List<Record> where it.size <= 8
+
+fn Record.is_usable(self) -> Bool { not @is_struck_out and @line != :x9 and @place != :blank }
+
+// Why the record at `at` is left out, going by README.md and NOTES.md alone.
+fn plain_reason(records: [Record], at: Int) -> Text? {
+  record = records[at]
+  if record.is_struck_out { return "excluded by the team: bear" }
+  if record.line == :x9 { return "its line isn't in the lines file" }
+  if record.place == :blank { return "no distance was recorded" }
+  if record.place == :beyond { return "outside the strip, at 30.001 m" }
+  first = try records[..at].find_where(other => other.name == record.name and other.is_usable())
+  "already counted in row {first + 2}"
+}
+
+fn has_a_nest_in_two_places(records: [Record]) -> Bool {
+  usable = records.filter(record => record.is_usable())
+  usable.any(a => usable.any(b => a.name == b.name and (a.line, a.place) != (b.line, b.place)))
+}
+
+test "the report accounts for any records as a plain reading of the rules does" (records: Records)
+    with scenarios {
+  var rows: Text = nests_header, exclusions = List<Text>(), counts = [0; 4]
+  for at, record in records {
+    name: Text = if record.is_upper_case {
+      record.name.name.upper_ascii()
+    } else {
+      record.name.name
+    }
+
+    why = if record.is_struck_out { "bear" } else { "" }
+    rows.add("{name},{record.line.name},{record.place.cell},{why}\n")
+    if plain_reason(records, at) is some(reason) {
+      exclusions.push("{at + 2} {name} {reason}")
+    } else {
+      counts[Int(record.line)] += 1
+    }
+  }
+
+  [p1, p2, h1, _] = counts
+  with_tool(() => {
+    write_file("nests", rows)
+    ran = run_command("lines nests rates --width 30")
+    if has_a_nest_in_two_places(records) {
+      expect ran.exit_code == 2 and ran.stderr.contains("is somewhere else")
+      return
+    }
+
+    printed = ran.stdout.lines().map(line => line.words().list().join(" "))
+    expect printed.has(
+      "Nest records: {records.size} ({p1 + p2 + h1} counted, {exclusions.size} excluded)"
+    )
+    expect printed.has("Peat 2 {Int(p1 == 0) + Int(p2 == 0)} 2.500 {p1 + p2}")
+    expect printed.has("Hill 2 {Int(h1 == 0) + 1} 3.000 {h1}")
+    heading = printed.find("EXCLUDED NESTS") else panic("there's no list")
+    expect printed[heading + 2..] == exclusions
+  })
+}
