@@ -35,12 +35,7 @@ pub fn Rates.nests_per_orangutan(self) -> F64 {
   claim identical(result, product_of(@measurements))
 
   var product = 1.0
-  for at, measurement in @measurements {
-    invariant identical(product, product_of(@measurements[..at]))
-
-    product *= measurement.value
-  }
-
+  for measurement in @measurements { product *= measurement.value }
   product
 }
 

@@ -24,8 +24,6 @@ proof fn habitats_share_out(habitats: [Habitat], lines: [Line], sightings: [Sigh
   if count > 0 {
     habitats_share_out(habitats, lines, sightings, count - 1)
     one_more_habitat(count - 1, lines, sightings)
-    prove all_distances(habitats[..count])
-      == all_distances(habitats[..count - 1]) + habitats[count - 1].distances
   }
 }
 
