@@ -75,6 +75,15 @@ test "a mistake is reported with its file and row" with scenarios {
   })
 }
 
+test "ditto marks don't make the nests between them vanish" with scenarios {
+  with_tool(() => {
+    write_file("nests", nests_header + "a,P1,3,bear\nb,P1,4,\"\nc,P1,5,\nd,P1,6,bear\ne,P1,7,\"\n")
+    advice = "remove the quote, or the cell's line breaks"
+    expect run_command("lines nests rates")
+      == refusal("nests, row 3: a quote joins what look like several rows into one: {advice}")
+  })
+}
+
 test "an impossible width is refused" with scenarios {
   with_tool(() => {
     for width in ["0", "-5", "nan", "1e99"] {
