@@ -32,3 +32,34 @@ expect heights("tree,height\nfig,\n") fails Mistake { row: 2, message: "height i
 test "a decimal comma isn't taken for the end of a number" {
   expect heights("tree,height\nfig,12,5\n") fails Mistake { .. }
 }
+
+// What someone might type into a cell, with no thought of CSV's rules.
+table Typed | cell: Str        | is_stray: Bool {
+  blank     | ""               | false
+  word      | "old"            | false
+  ditto     | "\""             | true
+  opening   | "\"old"          | true
+  closing   | "12\""           | true
+  quoted    | "\"old, brown\"" | false
+}
+
+type TypedRows = List<(Typed, Typed)> where it.size <= 5
+
+fn expect_all_read_or_refused(last_heading: Typed, rows: [(Typed, Typed)]) {
+  var text = "site,height,{last_heading.cell}\n"
+  for at, (site, notes) in rows { text.add("{site.cell},{at},{notes.cell}\n") }
+
+  found = heights(text) catch _ {
+    expect last_heading.is_stray or rows.any(((site, notes)) => site.is_stray or notes.is_stray)
+    return
+  }
+
+  expect found == List.filled_by(rows.size, at => (at + 2, F64(at)))
+}
+
+test "every row that was typed is read, or else the file is refused" (rows: TypedRows) {
+  expect_all_read_or_refused(:word, rows)
+
+  // Only an ordinary row can show how many headings there were meant to be.
+  expect_all_read_or_refused(:opening, rows + [(Typed.word, Typed.word)])
+}
