@@ -25,6 +25,8 @@
 
 ## Other rules
 - Files are UTF-8, with commas and decimal points. Other columns and blank rows are ignored.
+- A cell may have line breaks. But if that makes two lines that each have enough commas to be a row,
+  the run stops, since stray quotes may have joined them.
 - Names match whatever their case or surrounding spaces. Lengths and distances round to a millimetre.
 - A nest with a blank distance or an unknown line is excluded, with a warning that density may be low.
 - A number that's unreadable, negative or physically absurd stops the run, as does a line, rate or

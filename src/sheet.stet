@@ -15,6 +15,7 @@ pub type Row { pub readonly number: Int, cells: Map<Text, Text> }
 // Passes on each row that isn't blank. The file must have all of `columns`, and may have others.
 pub fn each_row(text: Str, columns: [Str], visit: fn(Row) fails Mistake) {
   var reader = open(text) catch e { fail malformed(e) }
+  refuse_joined_rows(reader.names, reader.row_number)
   for column in columns {
     if not reader.names.has(column) {
       fail Mistake { row: none, message: "there's no column named {column}" }
@@ -25,6 +26,7 @@ pub fn each_row(text: Str, columns: [Str], visit: fn(Row) fails Mistake) {
     has_row = reader.next() catch e { fail malformed(e) }
     if not has_row { return }
     if reader.row.all(cell => unicode.trim(cell).is_empty()) { continue }
+    refuse_joined_rows(reader.row, reader.row_number)
 
     var cells = Map<Text, Text>()
     for column in columns {
@@ -39,6 +41,15 @@ fn open(text: Str) -> csv.Reader {
   var reader = csv.named_reader(text, ',')
   reader.rename_columns(name => name.trim().lower_ascii())
   reader
+}
+
+// Two stray quotes, such as ditto marks, make one cell of all the rows between them. A note may
+// have line breaks too, so this only refuses lines that have enough commas to be rows.
+fn refuse_joined_rows(cells: [Text], row: Int) {
+  if cells.join(",").lines().count(line => line.count(",") >= cells.size - 1) > 1 {
+    advice = "remove the quote, or the cell's line breaks"
+    fail Mistake { row, message: "a quote joins what look like several rows into one: {advice}" }
+  }
 }
 
 fn malformed(error: csv.ParseError) -> Mistake { Mistake { row: none, message: "{error}" } }

@@ -33,6 +33,12 @@ test "a decimal comma isn't taken for the end of a number" {
   expect heights("tree,height\nfig,12,5\n") fails Mistake { .. }
 }
 
+test "a heading or a note may have line breaks, in any column" {
+  note = "\"old, brown\nand fallen\""
+  expect heights("\"first\nlook\",height,\"last\nlook\"\n{note},3,\n,4,{note}\n{note},5,{note}\n")
+    == [(2, 3.0), (3, 4.0), (4, 5.0)]
+}
+
 // What someone might type into a cell, with no thought of CSV's rules.
 table Typed | cell: Str        | is_stray: Bool {
   blank     | ""               | false
