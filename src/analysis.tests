@@ -91,3 +91,22 @@ test "the total is density times area, and allows for a large habitat where no n
   expect total.value.is_near(10.0 * peat.orangutans.value, 1e-9)
   expect range.high > 5000.0 * 3.68 / 0.495 / 0.1 / 180.0
 }
+
+// The total's range for three habitats, with these rows for the decay time.
+fn total_with_decay(rows: Str) -> Range {
+  lines: List<(Str, Size)> = [("A", 12), ("A", 10), ("B", 9), ("B", 11), ("C", 10), ("C", 10)]
+  inputs = inputs_for(lines)
+  exact = "rate,habitat,estimate,se\nshare_building,,1,0\nnests_per_day,,1,0\n"
+  results = analyze(Inputs {
+    ..inputs,
+    rates: rates.parse(exact + rows, inputs.survey),
+    areas_km2: [10.0, 20.0, 30.0],
+  })
+
+  results.population?.total?.range() else panic("there's no range")
+}
+
+test "copying a rate onto each habitat's row doesn't make the total surer" {
+  copied = "days_to_decay,A,250,75\ndays_to_decay,B,250,75\ndays_to_decay,C,250,75\n"
+  expect total_with_decay(copied) == total_with_decay("days_to_decay,,250,75\n")
+}
