@@ -110,3 +110,18 @@ test "copying a rate onto each habitat's row doesn't make the total surer" {
   copied = "days_to_decay,A,250,75\ndays_to_decay,B,250,75\ndays_to_decay,C,250,75\n"
   expect total_with_decay(copied) == total_with_decay("days_to_decay,,250,75\n")
 }
+
+test "the total depends on each habitat's rates, and not on how the file is laid out" {
+  set_time_limit(120s)
+  studies: List<Text> = ["250,75", "365,70"]
+  general = each(studies)
+  var spelled_out = "", with_exceptions = "days_to_decay,,{general}\n"
+  for habitat in ["A", "B", "C"] {
+    study = each(studies)
+    row = "days_to_decay,{habitat},{study}\n"
+    spelled_out = row + spelled_out
+    if study != general { with_exceptions += row }
+  }
+
+  expect total_with_decay(spelled_out) == total_with_decay(with_exceptions)
+}
