@@ -42,4 +42,5 @@
   never taken to vary less than they would if nests were scattered at random.
 - A number gets more decimal places if it would otherwise be shown as 0, or as both ends of a range.
 - Where no nest was seen, the range runs from 0 to the upper limit for 3.7 nests.
-- In the total, errors from the curves, or from one row of rates, add up in full across habitats.
+- In the total, errors from the curves, or from one study of a rate, add up in full across habitats.
+  Rows for a rate that have the same estimate and se are taken to be from one study.

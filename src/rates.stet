@@ -1,7 +1,7 @@
 // The rates that turn a number of nests into a number of orangutans.
 import ./sheet { Mistake }
 import ./survey { Survey }
-import ./uncertainty { Factor, Source }
+import ./uncertainty { Factor, Origin, Source }
 
 // These keep every product of rates well inside a float's range.
 const smallest = 0.000001
@@ -17,7 +17,8 @@ pub table Rate   | highest: F64 | source: Source {
 pub data Measurement { row: Int, rate: Rate, value: F64, standard_error: F64, habitat: Size? }
 
 pub fn Measurement.factor(self) -> Factor {
-  Factor { source: @rate.source, origin: :rates_row(@row), cv: @standard_error / @value }
+  origin = Origin.of_study(@value, @standard_error)
+  Factor { source: @rate.source, origin, cv: @standard_error / @value }
 }
 
 // The measurements that apply in one habitat, one for each rate.

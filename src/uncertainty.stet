@@ -14,7 +14,12 @@ pub table Source | title: Str {
 
 // Where a number comes from, which says whether its error is the same in other habitats. All curves
 // are treated as erring together, since a pooled one shares its nests with the rest.
-pub type Origin = own_lines | curves | rates_row(Int)
+pub type Origin = own_lines | curves | study(value_bits: u64, error_bits: u64)
+
+// A study is known by its figures, since a team may copy them onto several rows.
+pub fn Origin.of_study(value: F64, standard_error: F64) -> Origin {
+  :study(value.bits(), standard_error.bits())
+}
 
 // The uncertainty in one of the numbers that are multiplied or divided to make an estimate.
 pub data Factor {

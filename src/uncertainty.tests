@@ -22,23 +22,24 @@ test "a range holds its estimate and stays finite, however wild the error" {
   expect 0.0 <= range.low < 3.0 < range.high < F64.infinity()
 }
 
-fn with_decay_from(row: Int) -> Estimate {
-  Estimate.of_product(100.0, [Factor { source: :decay_time, origin: :rates_row(row), cv: 0.2 }])
+fn with_decay_of(days: F64) -> Estimate {
+  origin = Origin.of_study(days, 0.2 * days)
+  Estimate.of_product(100.0, [Factor { source: :decay_time, origin, cv: 0.2 }])
 }
 
 test "an error that two habitats share doesn't cancel in their total" {
-  one = range_of(with_decay_from(2))
-  total = range_of(Estimate.of_sum([with_decay_from(2), with_decay_from(2).times(3.0)]))
+  one = range_of(with_decay_of(200.0))
+  total = range_of(Estimate.of_sum([with_decay_of(200.0), with_decay_of(200.0).times(3.0)]))
   expect total.low.is_near(4.0 * one.low, 1e-9) and total.high.is_near(4.0 * one.high, 1e-9)
 }
 
 test "separate errors partly cancel" {
-  one = range_of(with_decay_from(2))
-  total = range_of(Estimate.of_sum([with_decay_from(2), with_decay_from(3)]))
+  one = range_of(with_decay_of(200.0))
+  total = range_of(Estimate.of_sum([with_decay_of(200.0), with_decay_of(300.0)]))
   expect (total.high - 200.0).is_near(2.0.sqrt() * (one.high - 100.0), 1e-9)
 }
 
 test "a total has no range if one of its parts has none" {
-  total = Estimate.of_sum([with_decay_from(2), Estimate { value: 5.0, margins: none }])
+  total = Estimate.of_sum([with_decay_of(200.0), Estimate { value: 5.0, margins: none }])
   expect total == Estimate { value: 105.0, margins: none }
 }

@@ -129,9 +129,9 @@ for area in read("areas.csv"):
     nests = density = per_km / (2 * best.effective_width / 1000)
     general_first = sorted(read("rates.csv"), key=lambda row: row["habitat"])
     for row in {r["rate"]: r for r in general_first if r["habitat"] in ("", habitat)}.values():
-        estimate = float(row["estimate"])
+        estimate, se = float(row["estimate"]), float(row["se"])
         density /= estimate
-        errors.append(Error((row["rate"], row["habitat"]), float(row["se"]) / estimate, inf))
+        errors.append(Error((row["rate"], estimate, se), se / estimate, inf))
 
     cv = sqrt(sum(e.cv ** 2 for e in errors))
     t = student_95(cv ** 4 / sum(e.cv ** 4 / e.degrees for e in errors))
