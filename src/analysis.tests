@@ -1,4 +1,6 @@
 import ./ideal
+import ./libm { Libm }
+import ./local_libm { LocalLibm }
 import ./uncertainty { Range }
 
 // Each orangutan has 180 nests standing.
@@ -111,8 +113,8 @@ test "copying a rate onto each habitat's row doesn't make the total surer" {
   expect total_with_decay(copied) == total_with_decay("days_to_decay,,250,75\n")
 }
 
-test "the total depends on each habitat's rates, and not on how the file is laid out" {
-  set_time_limit(120s)
+test "the total depends on each habitat's rates, and not on how the file is laid out"
+    with Libm = LocalLibm {} {
   studies: List<Text> = ["250,75", "365,70"]
   general = each(studies)
   var spelled_out = "", with_exceptions = "days_to_decay,,{general}\n"

@@ -1,5 +1,6 @@
 import random
 import ./ideal
+import ./local_libm { LocalLibm }
 
 fn fitted(family: Family, distances: [F64]) -> Fit { fit(family, distances) else panic("no fit") }
 
@@ -49,16 +50,6 @@ test "any distances give a usable fit or none" (family: Family, millimetres: Lis
   if fit(family, millimetres.map(x => F64(x) / 50_000.0)) is some(found) {
     expect found.aic.is_finite() and found.cv.is_finite()
   }
-}
-
-// Stet's own functions, which spare a search its thousands of calls to another process.
-type LocalLibm {}
-
-LocalLibm is Libm {
-  fn erf(self, x: F64) -> F64 { x.erf() }
-  fn exp(self, x: F64) -> F64 { x.exp() }
-  fn exp_each(self, xs: [F64]) -> List<F64> { xs.map(x => x.exp()) }
-  fn lgamma(self, x: F64) -> F64 { x.ln_gamma() }
 }
 
 fn in_strip(decimetres: [Int]) -> List<F64> { decimetres.map(x => F64(x) / 300.0) }
