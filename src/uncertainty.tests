@@ -43,3 +43,17 @@ test "a total has no range if one of its parts has none" {
   total = Estimate.of_sum([with_decay_of(200.0), Estimate { value: 5.0, margins: none }])
   expect total == Estimate { value: 105.0, margins: none }
 }
+
+fn decay_error(cv: F64) -> Factor {
+  Factor { source: :decay_time, origin: Origin.of_study(1.0, cv), cv }
+}
+
+fn count_error(cv: F64, line_count: Int) -> Factor {
+  Factor { source: :nest_counts, cv, degrees_of_freedom: F64(line_count - 1) }
+}
+
+test "patchy counts in many habitats don't hide the error in a decay time that they share" {
+  habitat = Estimate.of_product(100.0, [count_error(0.6, 6), decay_error(0.3)])
+  total = range_of(Estimate.of_sum(List.filled(20, habitat)))
+  expect total.low <= range_of(Estimate.of_product(2000.0, [decay_error(0.3)])).low
+}
