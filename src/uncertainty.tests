@@ -1,3 +1,5 @@
+import ./local_libm { LocalLibm }
+
 fn range_of(estimate: Estimate) -> Range { estimate.range() else panic("there's no range") }
 
 test "a product's range is log-normal, and names its largest source" {
@@ -56,4 +58,42 @@ test "patchy counts in many habitats don't hide the error in a decay time that t
   habitat = Estimate.of_product(100.0, [count_error(0.6, 6), decay_error(0.3)])
   total = range_of(Estimate.of_sum(List.filled(20, habitat)))
   expect total.low <= range_of(Estimate.of_product(2000.0, [decay_error(0.3)])).low
+}
+
+type Percent = Int where 1 <= it <= 150
+
+// Habitats that are alike, though each has its own lines and its own study of the building rate.
+data Group {
+  habitats: HabitatCount,
+  orangutans: u8,
+  spare_lines: u8,
+  count_cv: Percent,
+  building_cv: Percent,
+}
+
+type HabitatCount = Int where 1 <= it <= 20
+type Groups = List<Group> where 1 <= it.size <= 3
+
+test "a total is no surer than an error that its parts share, nor wider than all their ranges" (
+  groups: Groups,
+  shared_cv: Percent,
+) with Libm = LocalLibm {} {
+  decay = decay_error(F64(shared_cv) / 100.0)
+  var parts = List<Estimate>()
+  for group in groups {
+    counts = count_error(F64(group.count_cv) / 100.0, 2 + Int(group.spare_lines))
+    cv = F64(group.building_cv) / 100.0
+    for _ in 0..group.habitats {
+      building = Factor { source: :building_rate, origin: Origin.of_study(F64(parts.size), cv), cv }
+      parts.push(Estimate.of_product(1.0 + F64(group.orangutans), [counts, building, decay]))
+    }
+  }
+
+  sum = Estimate.of_sum(parts)
+  total = range_of(sum)
+  alone = range_of(Estimate.of_product(sum.value, [decay]))
+  expect total.low <= alone.low and alone.high <= total.high
+
+  expect total.low >= math.sum_of(parts, part => range_of(part).low) - 1e-12 * sum.value
+  expect total.high <= math.sum_of(parts, part => range_of(part).high) + 1e-12 * total.high
 }
