@@ -44,3 +44,5 @@
 - Where no nest was seen, the range runs from 0 to the upper limit for 3.7 nests.
 - In the total, errors from the curves, or from one study of a rate, add up in full across habitats.
   Rows for a rate that have the same estimate and se are taken to be from one study.
+- The total's range is never narrower than a rate that its habitats share would make it alone, and
+  never wider than their ranges added together.

@@ -31,10 +31,22 @@ pub data Factor {
 
 // One source's part in the distances from an estimate to the ends of its range. Independent parts
 // add up as the sides of a right triangle do.
-pub data Margin { source: Source, origin: Origin = :own_lines, below: F64, above: F64 }
+pub data Margin {
+  source: Source,
+  origin: Origin = :own_lines,
+  below: F64,
+  above: F64,
 
-// `margins` is none if the data can't show how uncertain the value is.
-pub data Estimate { value: F64, margins: List<Margin>? }
+  // What `below` would be if this were the only error, for one that habitats may share. A range
+  // can't pass zero, so other errors crowd it out. Where they cancel in a total, it counts again.
+  below_alone: F64 = 0.0,
+}
+
+pub data Estimate {
+  value: F64,
+  margins: List<Margin>?,  // This is none if the data can't show how uncertain the value is.
+  floor: F64 = 0.0,        // The range's low end if no habitat's errors cancel another's.
+}
 
 pub data Range {
   low: F64,
@@ -54,7 +66,7 @@ pub fn Estimate.of_product(value: F64, factors: [Factor]) -> Estimate {
   variance = math.sum_of(factors, factor => factor.cv.powi(2))
   degrees_of_freedom =
     variance.powi(2) / math.sum_of(factors, factor => factor.cv.powi(4) / factor.degrees_of_freedom)
-  ratio = Libm.exp(special.student_95(degrees_of_freedom) * variance.log1p().sqrt())
+  ratio = range_ratio(variance, degrees_of_freedom)
 
   margins = factors.map(factor => {
     part = factor.cv / variance.sqrt()
@@ -63,10 +75,20 @@ pub fn Estimate.of_product(value: F64, factors: [Factor]) -> Estimate {
       origin: factor.origin,
       below: part * (value - value / ratio),
       above: part * (value * ratio - value),
+      below_alone: if factor.origin is :own_lines {
+        0.0
+      } else {
+        value - value / range_ratio(factor.cv.powi(2), factor.degrees_of_freedom)
+      },
     }
   })
 
-  Estimate { value, margins }
+  Estimate { value, margins, floor: value / ratio }
+}
+
+// A log-normal range runs from its value divided by this to its value times this.
+fn range_ratio(squared_cv: F64, degrees_of_freedom: F64) -> F64 {
+  Libm.exp(special.student_95(degrees_of_freedom) * squared_cv.log1p().sqrt())
 }
 
 pub fn Estimate.times(self, scale: F64) -> Estimate {
@@ -75,10 +97,11 @@ pub fn Estimate.times(self, scale: F64) -> Estimate {
     for edit margin in known {
       margin.below *= scale
       margin.above *= scale
+      margin.below_alone *= scale
     }
   }
 
-  Estimate { value: @value * scale, margins }
+  Estimate { value: @value * scale, margins, floor: @floor * scale }
 }
 
 // Adds up habitats' estimates. A shared error adds up in full, and the rest partly cancel.
@@ -96,24 +119,26 @@ pub fn Estimate.of_sum(parts: [Estimate]) -> Estimate {
       } else if edit common.get((margin.source, margin.origin)) is some(total) {
         total.below += margin.below
         total.above += margin.above
+        total.below_alone += margin.below_alone
       } else {
         common[(margin.source, margin.origin)] = margin
       }
     }
   }
 
-  Estimate { value, margins: separate + common.values() }
+  floor = math.sum_of(parts, part => part.floor)
+  Estimate { value, margins: separate + common.values(), floor }
 }
 
 pub fn Estimate.range(self) -> Range? {
   margins = try @margins
-  below = math.sum_of(margins, margin => margin.below.powi(2)).sqrt()
+  below = math.sum_of(margins, margin => max(margin.below, margin.below_alone).powi(2)).sqrt()
   above = math.sum_of(margins, margin => margin.above.powi(2)).sqrt()
   largest_source =
     Source.all.max_by(source => share_of(source, margins)) else panic("there are sources")
 
   Range {
-    low: max(@value - below, 0.0),  // Rounding can take a very wide range just past zero.
+    low: max(@value - below, @floor),
     high: @value + above,
     largest_source,
     largest_share: share_of(largest_source, margins),

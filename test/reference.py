@@ -12,6 +12,7 @@ import subprocess
 from collections import namedtuple
 from math import cos, exp, expm1, gamma, inf, log, pi, sqrt
 from pathlib import Path
+from statistics import NormalDist
 
 EXAMPLE = Path(__file__).resolve().parent.parent / "example"
 Fit = namedtuple("Fit", "name aic effective_width cv degrees")
@@ -100,7 +101,7 @@ usable = {row["nest"]: (row["line"], float(row["distance_m"]))
           for row in read("nests.csv") if row["distance_m"] and not row["exclude"]}
 width = sorted((x for _, x in usable.values()), reverse=True)[len(usable) // 20]
 seen = [(line, x) for line, x in usable.values() if x <= width]
-total, below, above = 0, {}, {}
+total, sum_of_lows, below, above, alone = 0, 0, {}, {}, {}
 
 for area in read("areas.csv"):
     habitat = area["habitat"]
@@ -142,9 +143,15 @@ for area in read("areas.csv"):
     count = density * float(area["area_km2"])
     expect_row("POPULATION", habitat, [count, count / ratio, count * ratio])
     total += count
+    sum_of_lows += count / ratio
     for e in errors:
         below[e.origin] = below.get(e.origin, 0) + e.cv / cv * (count - count / ratio)
         above[e.origin] = above.get(e.origin, 0) + e.cv / cv * (count * ratio - count)
+        if e.origin != habitat:
+            t = student_95(e.degrees) if e.degrees < inf else NormalDist().inv_cdf(0.975)
+            lowest = count / exp(t * sqrt(log(1 + e.cv ** 2)))
+            alone[e.origin] = alone.get(e.origin, 0) + count - lowest
 
-expect_row("POPULATION", "Total", [total, total - sqrt(sum(x * x for x in below.values())),
+low = total - sqrt(sum(max(x, alone.get(origin, 0)) ** 2 for origin, x in below.items()))
+expect_row("POPULATION", "Total", [total, max(low, sum_of_lows),
                                    total + sqrt(sum(x * x for x in above.values()))])
