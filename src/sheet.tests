@@ -9,6 +9,15 @@ test "a spreadsheet's export is read, with its extra columns, spaces and blank r
     == [(2, 12.5), (5, 90.0)]
 }
 
+test "a blank row is ignored whatever its length, even above the headings" {
+  expect heights("tree,height\nfig,3\n{each(" ", ",,,")}\noak,4\n") == [(2, 3.0), (4, 4.0)]
+  expect heights(",\ntree,height\nfig,3\n") == [(3, 3.0)]
+}
+
+test "other columns are ignored even if they share a name" {
+  expect heights("notes,height,Notes\nold,3,fallen\n") == [(2, 3.0)]
+}
+
 test "a missing column is refused, even with no rows" {
   expect heights(each("", "tree\n", "tree;height\nfig;3\n")) fails Mistake {
     row: none,
