@@ -18,6 +18,28 @@ test "other columns are ignored even if they share a name" {
   expect heights("notes,height,Notes\nold,3,fallen\n") == [(2, 3.0)]
 }
 
+type OtherColumn = tree | notes
+type OtherColumns = List<OtherColumn> where it.size <= 3
+type Commas = Int where 0 <= it <= 8
+type BlankRows = List<Commas> where it.size <= 2
+
+test "no blank row or other column changes what's read" (
+  left: OtherColumns,
+  right: OtherColumns,
+  gaps: [BlankRows; 3],
+) {
+  var lines = List<Text>(), numbers = List<Int>()
+  for at, height in ["height", "3", "4"] {
+    for commas in gaps[at] { lines.push(" ,".repeat(commas) + " ") }
+    before = left.map(other => "{other.name},").join("")
+    after = right.map(other => ",{other.name}").join("")
+    lines.push("{before}{height}{after}")
+    numbers.push(lines.size)
+  }
+
+  expect heights(lines.join("\n")) == [(numbers[1], 3.0), (numbers[2], 4.0)]
+}
+
 test "a missing column is refused, even with no rows" {
   expect heights(each("", "tree\n", "tree;height\nfig;3\n")) fails Mistake {
     row: none,
