@@ -14,33 +14,43 @@ pub type Row { pub readonly number: Int, cells: Map<Text, Text> }
 
 // Passes on each row that isn't blank. The file must have all of `columns`, and may have others.
 pub fn each_row(text: Str, columns: [Str], visit: fn(Row) fails Mistake) {
-  var reader = open(text) catch e { fail malformed(e) }
-  refuse_joined_rows(reader.names, reader.row_number)
-  for column in columns {
-    if not reader.names.has(column) {
-      fail Mistake { row: none, message: "there's no column named {column}" }
-    }
-  }
+  var reader = csv.reader(text, ',')
+  headings: List<Text> = if next_filled_row(edit reader) { copy reader.row } else { [] }
+  positions = columns.map(column => find_column(headings, column))
 
-  loop {
-    has_row = reader.next() catch e { fail malformed(e) }
-    if not has_row { return }
-    if reader.row.all(cell => unicode.trim(cell).is_empty()) { continue }
-    refuse_joined_rows(reader.row, reader.row_number)
+  while next_filled_row(edit reader) {
+    // A cell too many may be a decimal comma, and one too few may have shifted the rest.
+    if reader.row.size != headings.size {
+      message = "it has {reader.row.size.with_noun("cell", "cells")}, and not {headings.size}"
+      fail Mistake { row: reader.row_number, message }
+    }
 
     var cells = Map<Text, Text>()
-    for column in columns {
-      cells[column] = unicode.trim(reader.get(column) else panic("the header was checked"))
-    }
-
+    for at, column in columns { cells[column] = unicode.trim(reader.row[positions[at]]) }
     visit(Row { number: reader.row_number, cells })
   }
 }
 
-fn open(text: Str) -> csv.Reader {
-  var reader = csv.named_reader(text, ',')
-  reader.rename_columns(name => name.trim().lower_ascii())
-  reader
+// Returns false if only blank rows are left.
+fn next_filled_row(edit reader: csv.Reader) -> Bool {
+  loop {
+    has_row = reader.next() catch e { fail Mistake { row: none, message: "{e}" } }
+    if not has_row { return false }
+    if reader.row.all(cell => unicode.trim(cell).is_empty()) { continue }
+
+    refuse_joined_rows(reader.row, reader.row_number)
+    return true
+  }
+}
+
+fn find_column(headings: [Text], column: Str) -> Size {
+  names = headings.map(heading => heading.trim().lower_ascii())
+  if names.count(name => name == column) > 1 {
+    fail Mistake { row: none, message: "two columns are named {column}" }
+  }
+
+  names.find_where(name => name == column)
+    else fail Mistake { row: none, message: "there's no column named {column}" }
 }
 
 // Two stray quotes, such as ditto marks, make one cell of all the rows between them. A note may
@@ -51,8 +61,6 @@ fn refuse_joined_rows(cells: [Text], row: Int) {
     fail Mistake { row, message: "a quote joins what look like several rows into one: {advice}" }
   }
 }
-
-fn malformed(error: csv.ParseError) -> Mistake { Mistake { row: none, message: "{error}" } }
 
 pub fn Row.mistake(self, message: Str) -> Mistake { Mistake { row: @number, message } }
 

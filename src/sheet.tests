@@ -61,7 +61,21 @@ test "a cell that isn't a number in range is refused" {
 expect heights("tree,height\nfig,\n") fails Mistake { row: 2, message: "height is blank" }
 
 test "a decimal comma isn't taken for the end of a number" {
-  expect heights("tree,height\nfig,12,5\n") fails Mistake { .. }
+  expect heights("tree,height\nfig,12,5\n") fails Mistake {
+    row: 2,
+    message: "it has 3 cells, and not 2",
+  }
+}
+
+test "a row that's short of a cell is refused" {
+  expect heights("height,age\n12\n") fails Mistake { row: 2, message: "it has 1 cell, and not 2" }
+}
+
+test "a column that's needed can't be given twice" {
+  expect heights("height,Height\n3,4\n") fails Mistake {
+    row: none,
+    message: "two columns are named height",
+  }
 }
 
 test "a heading or a note may have line breaks, in any column" {
