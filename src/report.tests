@@ -16,3 +16,8 @@ test "a range's two ends are always shown apart" (thousandths: u16, margin: u8) 
   (low, some(high)) = shown.cut_text(" to ") else panic("it isn't a range")
   expect (low.to_float() else panic("no number")) < (high.to_float() else panic("no number"))
 }
+
+test "an estimate has as many places as its narrow range" {
+  margins: List<Margin> = [Margin { source: :nest_counts, below: 0.15, above: 0.15 }]
+  expect estimate_cells(Estimate { value: 1.23, margins }, 0)[..2] == ["1.2", "1.1 to 1.4"]
+}
