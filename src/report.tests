@@ -14,10 +14,19 @@ test "rounding doesn't shrink a range to a single number" {
 test "a range's two ends are always shown apart" (thousandths: u16, margin: u8) {
   shown = shown_range(F64(thousandths) / 1000.0, (F64(margin) + 1.0) / 1e4, each(0, 2))
   (low, some(high)) = shown.cut_text(" to ") else panic("it isn't a range")
-  expect (low.to_float() else panic("no number")) < (high.to_float() else panic("no number"))
+  expect number(low) < number(high)
 }
 
 test "an estimate has as many places as its narrow range" {
   margins: List<Margin> = [Margin { source: :nest_counts, below: 0.15, above: 0.15 }]
   expect estimate_cells(Estimate { value: 1.23, margins }, 0)[..2] == ["1.2", "1.1 to 1.4"]
 }
+
+test "an estimate is always shown inside its range" (thousandths: u16, below: u8, above: u8) {
+  margin = Margin { source: :nest_counts, below: F64(below) / 1e3, above: F64(above) / 1e3 + 1e-4 }
+  cells = estimate_cells(Estimate { value: F64(thousandths) / 1e3, margins: [margin] }, each(0, 2))
+  (low, some(high)) = cells[1].cut_text(" to ") else panic("it isn't a range")
+  expect number(low) <= number(cells[0]) <= number(high)
+}
+
+fn number(text: Str) -> F64 { text.to_float() else panic("no number") }
