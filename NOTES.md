@@ -41,6 +41,7 @@
 - A range is log-normal, with Student's t, so two or three lines give a very wide one. Counts are
   never taken to vary less than they would if nests were scattered at random.
 - A number gets more decimal places if it would otherwise be shown as 0, or as both ends of a range.
+  An estimate gets them along with its range, so it's never shown outside it.
 - Where no nest was seen, the range runs from 0 to the upper limit for 3.7 nests.
 - In the total, errors from the curves, or from one study of a rate, add up in full across habitats.
   Rows for a rate that have the same estimate and se are taken to be from one study.

@@ -46,9 +46,10 @@ fn population(habitats: [Habitat], counted: Population) -> Text {
 fn estimate_cells(estimate: Estimate?, places: Int) -> List<Text> {
   known = estimate else return ["-", "-", "-"]
   range = known.range() else return [rounded(known.value, places), "-", "-"]
+  shown = places_to_tell_apart(range.low, range.high, places)
   [
-    rounded(known.value, places),
-    rounded_range(range.low, range.high, places),
+    rounded(known.value, shown),
+    "{rounded(range.low, shown)} to {rounded(range.high, shown)}",
     "{range.largest_source.title} ({percent(range.largest_share)})",
   ]
 }
@@ -173,13 +174,13 @@ fn rounded(value: F64, places: Int) -> Text {
 }
 
 // A narrow range gets more places, so that it's never shown as one exact number.
-fn rounded_range(low: F64, high: F64, places: Int) -> Text {
+fn places_to_tell_apart(low: F64, high: F64, places: Int) -> Int {
   var shown = places
   while low < high and rounded(low, shown).to_float() == rounded(high, shown).to_float() {
     shown += 1
   }
 
-  "{rounded(low, shown)} to {rounded(high, shown)}"
+  shown
 }
 
 expect [0.0, 0.0004, 0.5, 12.345678].map(value => rounded(value, 2))
