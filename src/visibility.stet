@@ -105,6 +105,13 @@ pub fn compete(distances: [F64]) -> Contest {
     }
   }
 
+  // No curve that could be fitted is kept out of the contest.
+  claim every fitting.fit(family, _) returned found {
+    if found is some(fit) {
+      result.entries.any(entry => entry.family == family and identical(entry.fit, fit))
+    }
+  }
+
   var entries = List<Entry>()
   for family in Family.all {
     if fitting.fit(family, distances) is some(fit) { entries.push(Entry { family, fit }) }
