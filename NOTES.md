@@ -3,6 +3,9 @@
 ## Open questions
 - **Should a range allow for a borrowed curve that doesn't suit?** It doesn't today, so a sparse
   habitat in thicker forest is underestimated, often by more than its range admits (see rule 6).
+- **Should a curve that falls away right from the line compete too?** None does today, so such a forest
+  is underestimated by about a quarter, mostly with no warning. One that did would suit it, but
+  distances that were rounded to zero could then pull an estimate far too high.
 - **How few sightings are too few?** The spec gives no number. It's fewer than 60 here, the usual
   advice for line surveys. `--min-sightings` changes that, but not to less than 20.
 - **What does a habitat with too few get instead?** It borrows a curve that's fitted to all the
@@ -21,7 +24,8 @@
 5. Allowing for missed nests never gives fewer nests than we saw.
 6. A range never looks surer than our data. Seeing no nests doesn't show that there are no orangutans.
    This stops at the method's assumptions. A borrowed curve is taken to suit its habitat, and where it
-   doesn't, the range is far too sure. With two lines or a handful of nests, it's somewhat too sure.
+   doesn't, the range is far too sure. So it is if visibility falls away right from the line. With two
+   lines or a handful of nests, it's somewhat too sure.
 
 ## Other rules
 - Files are UTF-8, with commas and decimal points. Other columns and blank rows are ignored.
