@@ -6,11 +6,19 @@
 - **Should a curve that falls away right from the line compete too?** None does today, so such a forest
   is underestimated by about a quarter, mostly with no warning. One that did would suit it, but
   distances that were rounded to zero could then pull an estimate far too high.
+- **Should "no" under `exclude` keep a nest?** Any text excludes it today, even "no", "0" or "NA". If
+  one team of several fills the column that way, density is too low, and only the list of excluded
+  nests shows why. Such words could stop the run instead.
+- **Should two lines with hardly any nests set the total's upper limit?** They do today. Add a habitat
+  of 10 km² with two 1 km lines to the example, and the total's upper limit stays at 732 if no nest is
+  seen there, but is 7,290 if one is. Borrowing the other habitats' patchiness would tame that, but
+  would assume that they're alike.
 - **How few sightings are too few?** The spec gives no number. It's fewer than 60 here, the usual
   advice for line surveys. `--min-sightings` changes that, but not to less than 20.
 - **What does a habitat with too few get instead?** It borrows a curve that's fitted to all the
   survey's nests. If those are too few as well, there's no curve and no density, since in a survey
-  of one habitat the borrowed curve would be its own.
+  of one habitat the borrowed curve would be its own. It can still be nearly its own: a habitat with 59
+  nests gets a curve if one more was seen elsewhere.
 - **Does a nest's name identify it in the whole survey, or only on its line?** In the whole survey.
   A team that starts again from 1 on each line is asked to rename its nests.
 - **What range should a habitat with only one line have?** It gets a density and no range, and the
