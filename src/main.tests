@@ -139,6 +139,89 @@ test "one nest in a long walk isn't shown as none" with scenarios {
   })
 }
 
+// A small survey that tests add to. Its six lines in peat have 24 nests, at these distances.
+const small_survey_distances = [
+  0.4, 1.1, 1.7, 2.3, 3.0, 3.6, 4.2, 4.9, 5.5, 6.2, 7.0, 7.7,
+  8.5, 9.3, 10.2, 11.1, 12.1, 13.2, 14.4, 15.8, 17.3, 19.2, 21.5, 24.3,
+]
+
+// `exclude` has the cells for the first few nests.
+fn small_survey_nests(exclude: [Str] = []) -> Text {
+  var rows = ""
+  for at, distance in small_survey_distances {
+    rows.add("p{at + 1},P{at % 6 + 1},{distance},{exclude.get(at) else ""}\n")
+  }
+
+  rows
+}
+
+// Lines of 1 km, which are named for the habitat's first letter.
+fn lines_in(habitat: Str, count: Size) -> Text {
+  List.filled_by(count, at => "{habitat[..1]}{at + 1},{habitat},1\n").join("")
+}
+
+fn run_small_survey(nest_rows: Str, more_lines: Str = "", options: Str = "") -> CommandResult {
+  write_file("lines", "line,habitat,length_km\n{lines_in("Peat", 6)}{more_lines}")
+  write_file("nests", nests_header + nest_rows)
+  write_file(
+    "rates",
+    """
+      rate,habitat,estimate,se
+      share_building,,0.89,0.02
+      nests_per_day,,1.15,0.08
+      days_to_decay,,250,35
+      """,
+  )
+  run_command("lines nests rates --width 25 --min-sightings 20 {options}".trim())
+}
+
+fn success(stdout: Str) -> CommandResult { CommandResult { exit_code: 0, stdout } }
+
+test "a nest with \"no\" under exclude is counted, and other text still excludes" with scenarios {
+  with_tool(() => {
+    kept = small_survey_nests(["no", " No ", "N", "FALSE", "0", "NA", "n/a", "-"])
+    rest = "x1,P1,3,yes\nx2,P1,4,no leaves left\nx3,P2,5,1\nx4,P2,,no\nx5,P3,31,no\np1,P1,0.4,\n"
+    expect run_small_survey(kept + rest) == success("""
+      DENSITY PER KM²
+      Habitat  Nests  Orangutans     95% range  Largest uncertainty
+      Peat       129        0.50  0.28 to 0.92  nest counts on the lines (47%)
+
+      NOTES
+      Records with no distance or no known line: 1. Without them, density may be too low.
+
+      SURVEY
+      Nest records: 30 (24 counted, 6 excluded)
+      Strip: 25 m on each side of the line
+      Habitat  Lines  With no nests     km  Nests
+      Peat         6              0  6.000     24
+
+      VISIBILITY CURVES
+      Fitted to  Nests  Curve         AIC  Support  Nests seen
+      Peat          24  half-normal  -2.7      40%         63%
+      Peat          24  hazard-rate  -0.9      16%         64%
+      Peat          24  cosine       -2.9      44%         62%  chosen
+
+      EXCLUDED NESTS
+      Row  Nest  Reason
+       26  x1    excluded by the team: yes
+       27  x2    excluded by the team: no leaves left
+       28  x3    excluded by the team: 1
+       29  x4    no distance was recorded
+       30  x5    outside the strip, at 31 m
+       31  p1    already counted in row 2
+
+      """)
+  })
+}
+
+test "\"no\" under exclude doesn't settle which of two places a nest is in" with scenarios {
+  with_tool(() => {
+    advice = "rename one, or give one a reason under exclude"
+    expect run_small_survey(small_survey_nests() + "p1,P2,9,no\n")
+      == refusal("nests, row 26: nest p1 is somewhere else in row 2: {advice}")
+  })
+}
+
 // With so few values, rows often repeat one another. X9 isn't in the lines file.
 type LineName = p1 | p2 | h1 | x9
 
