@@ -1,8 +1,10 @@
+import unicode
 import ./sheet { Mistake }
 
+fn two_lines() -> Survey { Survey.parse("line,habitat,length_km\nA,Peat,1\nB,Peat,1\n") }
+
 fn parse_rows(rows: Str) -> List<Nest> {
-  survey = Survey.parse("line,habitat,length_km\nA,Peat,1\nB,Peat,1\n")
-  parse("nest,line,distance_m,exclude\n{rows}", survey)
+  parse("nest,line,distance_m,exclude\n{rows}", two_lines())
 }
 
 fn counted(line: Size, distance: Metres) -> Verdict { :counted(Sighting { line, distance }) }
@@ -35,6 +37,79 @@ test "a nest with no name or an impossible distance is refused" {
     row: 2,
     ..,
   }
+}
+
+// README.md's list of what means the same as a blank under exclude.
+table Denial | word: Str {
+  no         | "no"
+  n          | "n"
+  untrue     | "false"
+  zero       | "0"
+  na         | "na"
+  n_slash_a  | "n/a"
+  dash       | "-"
+}
+
+table Padding | text: Str {
+  bare        | ""
+  spaces      | "  "
+  no_break    | "\u{a0}"
+}
+
+data TypedDenial { denial: Denial, capitals: [Bool; 5], left: Padding, right: Padding }
+
+fn TypedDenial.cell(self) -> Text {
+  var cell: Text = @left.text
+  for at, letter in @denial.word.bytes {
+    cell.push(if @capitals[at] { letter.upper_ascii() } else { letter })
+  }
+
+  cell + @right.text
+}
+
+// A row's other cells, for each thing that can become of a row.
+table Rest     | cells: Str {
+  ordinary     | "n1,A,4"
+  elsewhere    | "n1,B,4"
+  unknown_line | "n2,Z,4"
+  no_distance  | "n3,A,"
+  unreadable   | "n4,A,near"
+  nameless     | ",A,4"
+  unused       | ",,"
+  unused_long  | ", ,,,"
+}
+
+type TypedRows = List<(Rest, TypedDenial)> where it.size <= 4
+type Outcome = accepted(List<Nest>) | refused(Mistake)
+
+// Each row has its other cells, and one for exclude, which goes in at `column`.
+fn outcome_of(rows: [(Rest, Text)], column: Size) -> Outcome {
+  var text = with_cell("nest,line,distance_m", column, "exclude")
+  for (rest, exclude) in rows { text.add(with_cell(rest.cells, column, exclude)) }
+  :accepted(parse(text, two_lines()) catch mistake { return :refused(mistake) })
+}
+
+fn with_cell(row: Str, column: Size, cell: Str) -> Text {
+  var cells = row.split(',').list()
+  cells.insert(column, cell)
+  "{cells.join(",")}\n"
+}
+
+test "any way of saying no under exclude is read as a blank is, on any row" (rows: TypedRows) {
+  column = each(0, 1, 3)
+  expect outcome_of(rows.map(((rest, typed)) => (rest, typed.cell())), column)
+    == outcome_of(rows.map(((rest, _)) => (rest, Text(""))), column)
+}
+
+test "any more text under exclude is a reason" (typed: TypedDenial) {
+  word = unicode.trim(typed.cell())
+  cell = each("{word} leaves left", "tree {word}", "{word}.", "{word}{word}")
+  expect screen(parse_rows("n1,A,4,{cell}\n"), 20) == [:excluded(:by_team(cell))]
+}
+
+test "those words aren't blanks in any other column" (typed: TypedDenial) {
+  expect screen(parse_rows("{typed.cell()},A,0,\n"), 20) == [counted(0, 0)]
+  expect parse_rows(",,{typed.cell()},\n") fails Mistake { row: 2, message: "nest is blank" }
 }
 
 fn width_for(distances: [Int]) -> Metres? {
