@@ -6,9 +6,6 @@
 - **Should a curve that falls away right from the line compete too?** None does today, so such a forest
   is underestimated by about a quarter, mostly with no warning. One that did would suit it, but
   distances that were rounded to zero could then pull an estimate far too high.
-- **Should "no" under `exclude` keep a nest?** Any text excludes it today, even "no", "0" or "NA". If
-  one team of several fills the column that way, density is too low, and only the list of excluded
-  nests shows why. Such words could stop the run instead.
 - **Should two lines with hardly any nests set the total's upper limit?** They do today. Add a habitat
   of 10 km² with two 1 km lines to the example, and the total's upper limit stays at 732 if no nest is
   seen there, but is 7,290 if one is. Borrowing the other habitats' patchiness would tame that, but
@@ -36,7 +33,8 @@
    lines or a handful of nests, it's somewhat too sure.
 
 ## Other rules
-- Files are UTF-8, with commas and decimal points. Other columns and blank rows are ignored.
+- Files are UTF-8, with commas and decimal points. Other columns and blank rows are ignored, and so is
+  a row that has nothing but one of README.md's words for "no" under `exclude`.
 - A cell may have line breaks. But if that makes two lines that each have enough commas to be a row,
   the run stops, since stray quotes may have joined them.
 - Names match whatever their case or surrounding spaces. Lengths and distances round to a millimetre.

@@ -50,9 +50,14 @@ pub fn parse(text: Str, survey: Survey) -> List<Nest> {
     }
 
     nests.push(nest)
-  })
+  }, means_blank)
 
   nests
+}
+
+// A team may write one of these for "don't exclude", even down rows that it never used.
+fn means_blank(column: Str, cell: Str) -> Bool {
+  column == "exclude" and cell.lower_ascii() is "no" | "n" | "false" | "0" | "na" | "n/a" | "-"
 }
 
 fn parse_nest(row: sheet.Row, survey: Survey) -> Nest {

@@ -13,12 +13,27 @@ pub fn key_of(name: Str) -> NameKey { NameKey(unicode.name_key(name)) }
 pub type Row { pub readonly number: Int, cells: Map<Text, Text> }
 
 // Passes on each row that isn't blank. The file must have all of `columns`, and may have others.
-pub fn each_row(text: Str, columns: [Str], visit: fn(Row) fails Mistake) {
+// `means_blank` is given a column and a trimmed cell, and says whether to read that as a blank.
+pub fn each_row(
+  text: Str,
+  columns: [Str],
+  visit: fn(Row) fails Mistake,
+  means_blank: fn(Str, Str) -> Bool = never_means_blank,
+) {
   var reader = csv.reader(text, ',')
   headings: List<Text> = if next_filled_row(edit reader) { copy reader.row } else { [] }
   positions = columns.map(column => find_column(headings, column))
 
   while next_filled_row(edit reader) {
+    var typed = reader.row.map(cell => unicode.trim(cell))
+    for at, position in positions {
+      if position < typed.size and means_blank(columns[at], typed[position]) {
+        typed[position] = ""
+      }
+    }
+
+    if typed.all(cell => cell.is_empty()) { continue }
+
     // A cell too many may be a decimal comma, and one too few may have shifted the rest.
     if reader.row.size != headings.size {
       message = "it has {reader.row.size.with_noun("cell", "cells")}, and not {headings.size}"
@@ -26,10 +41,12 @@ pub fn each_row(text: Str, columns: [Str], visit: fn(Row) fails Mistake) {
     }
 
     var cells = Map<Text, Text>()
-    for at, column in columns { cells[column] = unicode.trim(reader.row[positions[at]]) }
+    for at, column in columns { cells[column] = typed[positions[at]] }
     visit(Row { number: reader.row_number, cells })
   }
 }
+
+pub fn never_means_blank(_column: Str, _cell: Str) -> Bool { false }
 
 // Returns false if only blank rows are left.
 fn next_filled_row(edit reader: csv.Reader) -> Bool {

@@ -15,6 +15,7 @@ from pathlib import Path
 from statistics import NormalDist
 
 EXAMPLE = Path(__file__).resolve().parent.parent / "example"
+KEEPS_A_NEST = ["", "no", "n", "false", "0", "na", "n/a", "-"]
 Fit = namedtuple("Fit", "name aic effective_width cv degrees")
 Error = namedtuple("Error", "origin cv degrees")
 
@@ -97,8 +98,8 @@ report = subprocess.check_output(
     [os.environ["PROGRAM"], "lines.csv", "nests.csv", "rates.csv", "--areas", "areas.csv"],
     cwd=EXAMPLE, encoding="utf-8")
 
-usable = {row["nest"]: (row["line"], float(row["distance_m"]))
-          for row in read("nests.csv") if row["distance_m"] and not row["exclude"]}
+usable = {row["nest"]: (row["line"], float(row["distance_m"])) for row in read("nests.csv")
+          if row["distance_m"] and row["exclude"].strip().lower() in KEEPS_A_NEST}
 width = sorted((x for _, x in usable.values()), reverse=True)[len(usable) // 20]
 seen = [(line, x) for line, x in usable.values() if x <= width]
 total, sum_of_lows, below, above, alone = 0, 0, {}, {}, {}
