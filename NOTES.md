@@ -1,25 +1,7 @@
 # Notes
 
 ## Open questions
-- **Should a range allow for a borrowed curve that doesn't suit?** It doesn't today, so a sparse
-  habitat in thicker forest is underestimated, often by more than its range admits (see rule 6).
-- **Should a curve that falls away right from the line compete too?** None does today, so such a forest
-  is underestimated by about a quarter, mostly with no warning. One that did would suit it, but
-  distances that were rounded to zero could then pull an estimate far too high.
-- **Should two lines with hardly any nests set the total's upper limit?** They do today. Add a habitat
-  of 10 km² with two 1 km lines to the example, and the total's upper limit stays at 732 if no nest is
-  seen there, but is 7,290 if one is. Borrowing the other habitats' patchiness would tame that, but
-  would assume that they're alike.
-- **How few sightings are too few?** The spec gives no number. It's fewer than 60 here, the usual
-  advice for line surveys. `--min-sightings` changes that, but not to less than 20.
-- **What does a habitat with too few get instead?** It borrows a curve that's fitted to all the
-  survey's nests. If those are too few as well, there's no curve and no density, since in a survey
-  of one habitat the borrowed curve would be its own. It can still be nearly its own: a habitat with 59
-  nests gets a curve if one more was seen elsewhere.
-- **Does a nest's name identify it in the whole survey, or only on its line?** In the whole survey.
-  A team that starts again from 1 on each line is asked to rename its nests.
-- **What range should a habitat with only one line have?** It gets a density and no range, and the
-  total then has none. One line can't show how much lines differ, so a range would look too sure.
+None.
 
 ## Rules that always hold
 1. Every line that we walked counts toward the distance surveyed, even if we saw no nest on it.
@@ -31,6 +13,10 @@
    This stops at the method's assumptions. A borrowed curve is taken to suit its habitat, and where it
    doesn't, the range is far too sure. So it is if visibility falls away right from the line. With two
    lines or a handful of nests, it's somewhat too sure.
+7. Writing one of README.md's words for "no" in a blank `exclude` cell never changes the report, or
+   whether the run stops.
+8. The notes that a habitat's nests are nearer or farther than the rest, or that its range is very
+   wide, appear just when they're true of it. They change no number or exit code.
 
 ## Other rules
 - Files are UTF-8, with commas and decimal points. Other columns and blank rows are ignored, and so is
@@ -45,9 +31,17 @@
   stops the run if they don't. `exclude` applies to its own row, so it can settle which one counts.
 - The strip has one width for the whole survey, and a nest at its edge counts. Only counted nests go
   toward the minimum for a curve.
+- A habitat with too few nests borrows the whole survey's curve, even if it has 59 of that curve's 60
+  nests. If the whole survey has too few as well, there's no curve and no density.
 - The hazard-rate curve's shape is from 2 to 20. A curve that the distances can't determine drops out
   of the contest, and if all do, there's no estimate.
 - If the chosen curve fails a Kolmogorov-Smirnov test at 5%, the estimate comes with a warning.
+- A habitat with an estimate from the borrowed curve is said to have nearer or farther nests if its mean
+  distance is below or above the whole survey's by more than 1.96 × s × √(1/n − 1/N). It has n counted
+  nests, the survey has N with those included, and s is the standard deviation of the N, with divisor
+  N − 1. Neither is said if n or s is 0. The note comes right after the one that it borrows.
+- A habitat's last note is that its range is very wide if its density is above 0, and its upper limit is
+  more than ten times that before rounding. It's said with or without areas.
 - A range is log-normal, with Student's t, so two or three lines give a very wide one. Counts are
   never taken to vary less than they would if nests were scattered at random.
 - A number gets more decimal places if it would otherwise be shown as 0, or as both ends of a range.
