@@ -91,6 +91,10 @@ fn habitat_notes(results: Analysis, habitat: Int, minimum: Int) -> List<Text> {
     found.push("no range, since one line can't show how much nest counts vary")
   }
 
+  if results.densities[habitat] is some(density) and density.orangutans.has_very_wide_range() {
+    found.push("its range is very wide, which widens any total too. More lines would narrow it")
+  }
+
   found
 }
 

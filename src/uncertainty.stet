@@ -145,6 +145,11 @@ pub fn Estimate.range(self) -> Range? {
   }
 }
 
+// Any range is many times an estimate of 0, so that says nothing about its width.
+pub fn Estimate.has_very_wide_range(self) -> Bool {
+  @value > 0.0 and @range() is some(range) and range.high > 10.0 * @value
+}
+
 fn share_of(source: Source, margins: [Margin]) -> F64 {
   squared_width(margins.filter(margin => margin.source == source)) / squared_width(margins)
 }

@@ -97,3 +97,15 @@ test "a total is no surer than an error that its parts share, nor wider than all
   expect total.low >= math.sum_of(parts, part => range_of(part).low) - 1e-12 * sum.value
   expect total.high <= math.sum_of(parts, part => range_of(part).high) + 1e-12 * total.high
 }
+
+fn reaching(value: F64, high: F64) -> Estimate {
+  Estimate { value, margins: [Margin { source: :nest_counts, below: 0.0, above: high - value }] }
+}
+
+test "a range is very wide if it passes ten times an estimate that's above 0" {
+  expect reaching(0.5, 5.000001).has_very_wide_range()
+  expect reaching(1e-9, 1e-7).has_very_wide_range()
+  expect not reaching(0.5, 5.0).has_very_wide_range()
+  expect not reaching(0.0, 5.0).has_very_wide_range()
+  expect not Estimate { value: 0.5, margins: none }.has_very_wide_range()
+}
