@@ -1,4 +1,5 @@
 // The whole calculation, from the records to each habitat's density and population.
+import ./borrowing { Mismatch, Sums }
 import ./density { Density, is_density_of }
 import ./fitting
 import ./habitats { Habitat, all_distances, has_every_nest, has_own_lines, has_own_nests }
@@ -24,6 +25,8 @@ pub data Analysis {
   contests: Contests,
   densities: List<Density?>,  // One for each habitat, which is none if it has no curve.
   population: Population?,    // This is none without areas.
+  // One for each habitat: any sign that a borrowed curve doesn't suit.
+  mismatches: List<Mismatch?>,
 }
 
 // The total is none unless every habitat has an estimate.
@@ -84,7 +87,21 @@ pub fn analyze(inputs: Inputs) -> Analysis {
   })
 
   population = inputs.areas_km2.map(areas => count_population(densities, areas))
-  Analysis { width, verdicts, habitats: tallies, contests, densities, population }
+  mismatches = find_mismatches(tallies, contests, densities)
+  Analysis { width, verdicts, habitats: tallies, contests, densities, population, mismatches }
+}
+
+// Checks each habitat that has an estimate from the borrowed curve.
+fn find_mismatches(
+  tallies: [Habitat],
+  contests: Contests,
+  densities: [Density?],
+) -> List<Mismatch?> {
+  whole_survey = Sums.of(tallies.flat_map(habitat => habitat.distances))
+  List.filled_by(tallies.size, at => {
+    if contests.own[at] is not none or densities[at] is none { return none }
+    borrowing.find_mismatch(Sums.of(tallies[at].distances), whole_survey)
+  })
 }
 
 // Whether each habitat's density is multiplied by its own area, and no total leaves a habitat out.

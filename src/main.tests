@@ -287,6 +287,178 @@ test "a habitat with its own curve can have a very wide range too" with scenario
   })
 }
 
+// The small survey with six more lines on a hill, which has nests at these distances.
+fn run_with_hill(distances: [F64]) -> CommandResult {
+  var rows = small_survey_nests()
+  for at, distance in distances { rows.add("h{at + 1},H{at % 6 + 1},{distance},\n") }
+  run_small_survey(rows, lines_in("Hill", 6))
+}
+
+test "a habitat that borrows a curve is warned of if its nests are nearer" with scenarios {
+  with_tool(() => {
+    expect run_with_hill([0.5, 1.4, 2.6, 3.9, 5.8, 6.7, 40.0]) == success("""
+      DENSITY PER KM²
+      Habitat  Nests  Orangutans     95% range  Largest uncertainty
+      Peat       129        0.50  0.28 to 0.92  nest counts on the lines (47%)
+      Hill        35        0.14  0.05 to 0.37  nest counts on the lines (82%)
+
+      NOTES
+      Hill: it has fewer than 20 nests, so it uses the whole survey's visibility curve.
+      Hill: its nests are nearer to the line than the rest, so its estimate and range may be too low.
+
+      SURVEY
+      Nest records: 31 (30 counted, 1 excluded)
+      Strip: 25 m on each side of the line
+      Habitat  Lines  With no nests     km  Nests
+      Peat         6              0  6.000     24
+      Hill         6              0  6.000      6
+
+      VISIBILITY CURVES
+      Fitted to     Nests  Curve         AIC  Support  Nests seen
+      Peat             24  half-normal  -2.7      40%         63%
+      Peat             24  hazard-rate  -0.9      16%         64%
+      Peat             24  cosine       -2.9      44%         62%  chosen
+      Whole survey     30  half-normal  -8.4      37%         55%
+      Whole survey     30  hazard-rate  -7.3      22%         51%
+      Whole survey     30  cosine       -8.6      41%         57%  chosen
+
+      EXCLUDED NESTS
+      Row  Nest  Reason
+       32  h7    outside the strip, at 40 m
+
+      """)
+  })
+}
+
+test "nests that are only as much nearer as luck allows get no warning" with scenarios {
+  with_tool(() => {
+    expect run_with_hill([0.5, 1.4, 2.6, 3.9, 5.8, 7.2, 40.0]) == success("""
+      DENSITY PER KM²
+      Habitat  Nests  Orangutans     95% range  Largest uncertainty
+      Peat       129        0.50  0.28 to 0.92  nest counts on the lines (47%)
+      Hill        35        0.14  0.05 to 0.37  nest counts on the lines (82%)
+
+      NOTES
+      Hill: it has fewer than 20 nests, so it uses the whole survey's visibility curve.
+
+      SURVEY
+      Nest records: 31 (30 counted, 1 excluded)
+      Strip: 25 m on each side of the line
+      Habitat  Lines  With no nests     km  Nests
+      Peat         6              0  6.000     24
+      Hill         6              0  6.000      6
+
+      VISIBILITY CURVES
+      Fitted to     Nests  Curve         AIC  Support  Nests seen
+      Peat             24  half-normal  -2.7      40%         63%
+      Peat             24  hazard-rate  -0.9      16%         64%
+      Peat             24  cosine       -2.9      44%         62%  chosen
+      Whole survey     30  half-normal  -8.3      38%         55%
+      Whole survey     30  hazard-rate  -7.2      21%         52%
+      Whole survey     30  cosine       -8.5      41%         57%  chosen
+
+      EXCLUDED NESTS
+      Row  Nest  Reason
+       32  h7    outside the strip, at 40 m
+
+      """)
+  })
+}
+
+test "a habitat that borrows a curve is warned of if its nests are farther" with scenarios {
+  with_tool(() => {
+    rows = small_survey_nests() + "b1,B1,13.5,\nb2,B1,17.9,\nb3,B1,20.4,\nb4,B1,23.1,\n"
+    expect run_small_survey(rows, lines_in("Burnt", 1)) == success("""
+      DENSITY PER KM²
+      Habitat  Nests  Orangutans     95% range  Largest uncertainty
+      Peat       129        0.50  0.28 to 0.92  nest counts on the lines (47%)
+      Burnt      108        0.42             -  -
+
+      NOTES
+      Burnt: it has fewer than 20 nests, so it uses the whole survey's visibility curve.
+      Burnt: its nests are farther from the line than the rest, so its estimate and range may be too high.
+      Burnt: no range, since one line can't show how much nest counts vary.
+
+      SURVEY
+      Nest records: 28 (28 counted, 0 excluded)
+      Strip: 25 m on each side of the line
+      Habitat  Lines  With no nests     km  Nests
+      Peat         6              0  6.000     24
+      Burnt        1              0  1.000      4
+
+      VISIBILITY CURVES
+      Fitted to     Nests  Curve         AIC  Support  Nests seen
+      Peat             24  half-normal  -2.7      40%         63%
+      Peat             24  hazard-rate  -0.9      16%         64%
+      Peat             24  cosine       -2.9      44%         62%  chosen
+      Whole survey     28  half-normal   0.3      42%         77%
+      Whole survey     28  hazard-rate   2.5      14%         81%
+      Whole survey     28  cosine        0.2      44%         74%  chosen
+
+      EXCLUDED NESTS
+      None.
+
+      """)
+  })
+}
+
+test "a habitat with its own curve isn't warned of, however near its nests are" with scenarios {
+  distances = [
+    0.2, 0.6, 0.9, 1.3, 1.7, 2.0, 2.3, 2.7, 3.0, 3.4, 3.9, 4.2,
+    4.7, 5.1, 5.6, 6.1, 6.7, 7.3, 7.9, 8.7, 9.5, 10.6, 11.8, 13.4,
+  ]
+  with_tool(() => {
+    expect run_with_hill(distances) == success("""
+      DENSITY PER KM²
+      Habitat  Nests  Orangutans     95% range  Largest uncertainty
+      Peat       129        0.50  0.28 to 0.92  nest counts on the lines (47%)
+      Hill       253        0.99  0.50 to 1.97  nest counts on the lines (34%)
+
+      SURVEY
+      Nest records: 48 (48 counted, 0 excluded)
+      Strip: 25 m on each side of the line
+      Habitat  Lines  With no nests     km  Nests
+      Peat         6              0  6.000     24
+      Hill         6              0  6.000     24
+
+      VISIBILITY CURVES
+      Fitted to  Nests  Curve          AIC  Support  Nests seen
+      Peat          24  half-normal   -2.7      40%         63%
+      Peat          24  hazard-rate   -0.9      16%         64%
+      Peat          24  cosine        -2.9      44%         62%  chosen
+      Hill          24  half-normal  -29.4      79%         32%  chosen
+      Hill          24  hazard-rate  -26.4      18%         41%
+      Hill          24  cosine       -23.2       4%         50%
+
+      EXCLUDED NESTS
+      None.
+
+      """)
+  })
+}
+
+test "a habitat with no estimate isn't warned of, however far its nests are" with scenarios {
+  with_tool(() => {
+    write_file("nests", peat_nests(30) + "h1,H1,29,\nh2,H2,30,\n")
+    expect notes_in(run_command("lines nests rates --width 30").stdout)
+      .all(note => { note.contains("no estimate") })
+  })
+}
+
+test "a habitat's notes come in order" with scenarios {
+  with_tool(() => {
+    zeros = List.filled_by(30, at => "z{at},P1,0,\n").join("")
+    write_file("nests", peat_nests(70) + zeros + "h,H1,40,\n")
+    notes = notes_in(run_command("lines nests rates --width 40").stdout)
+    expect notes.filter_map(note => note.cut(',').0.strip_prefix("Hill: ")) == [
+      "it has fewer than 60 nests",
+      "its nests are farther from the line than the rest",
+      "its curve fits poorly",
+      "its range is very wide",
+    ]
+  })
+}
+
 // With so few values, rows often repeat one another. X9 isn't in the lines file.
 type LineName = p1 | p2 | h1 | x9
 

@@ -2,6 +2,7 @@
 import printf
 import unicode
 import ./analysis { Analysis, Inputs, Population }
+import ./borrowing { Mismatch }
 import ./fitting { Family }
 import ./habitats { Habitat }
 import ./nests { Metres, Nest, Reason, Verdict }
@@ -83,6 +84,8 @@ fn habitat_notes(results: Analysis, habitat: Int, minimum: Int) -> List<Text> {
     found.push("it has fewer than {minimum} nests, so it uses the whole survey's visibility curve")
   }
 
+  if results.mismatches[habitat] is some(mismatch) { found.push(warn_of(mismatch)) }
+
   if winner.fit.is_poor {
     found.push("its curve fits poorly, so the estimate may be far out. Look for rounded distances")
   }
@@ -96,6 +99,15 @@ fn habitat_notes(results: Analysis, habitat: Int, minimum: Int) -> List<Text> {
   }
 
   found
+}
+
+fn warn_of(mismatch: Mismatch) -> Text {
+  match mismatch {
+    :nearer =>
+      "its nests are nearer to the line than the rest, so its estimate and range may be too low"
+    :farther =>
+      "its nests are farther from the line than the rest, so its estimate and range may be too high"
+  }
 }
 
 fn effort(habitats: [Habitat], verdicts: [Verdict], width: Metres?) -> Text {
