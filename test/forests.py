@@ -4,12 +4,17 @@ import random
 import re
 import subprocess
 from concurrent.futures import ThreadPoolExecutor
+from math import exp
 from pathlib import Path
 from statistics import mean
 from tempfile import TemporaryDirectory
 
 WIDTH_M = 30
 AREA_KM2 = 1000
+
+# These are exact, so that their errors can't hide a range that's too narrow.
+RATES = ["rate,habitat,estimate,se", "share_building,,1,0", "nests_per_day,,1,0",
+         "days_to_decay,,250,0"]
 
 
 def walk(km, nests_per_km2, visibility):
@@ -23,8 +28,19 @@ def walk(km, nests_per_km2, visibility):
         along += random.expovariate(per_km)
 
 
+def half_normal_survey(habitats, line_km, patchiness):
+    """Each habitat has a number of lines, of nests per km², and a half-normal scale in metres."""
+    lines, nests = ["line,habitat,length_km"], ["nest,line,distance_m,exclude"]
+    for name, (line_count, per_km2, scale) in habitats.items():
+        for number in range(line_count):
+            lines.append(f"{name}{number},{name},{line_km}")
+            for x in walk(line_km, patchiness() * per_km2, lambda x: exp(-(x / scale) ** 2 / 2)):
+                nests.append(f"{len(nests)},{name}{number},{x:.1f},")
+    return habitats, lines, nests, RATES
+
+
 def estimate(habitats, lines, nests, rates):
-    """Takes each file's rows, and returns the estimate, low and high for each population."""
+    """Takes each file's rows, and returns each population's estimate, low, high and notes."""
     areas = ["habitat,area_km2"] + [f"{habitat},{AREA_KM2}" for habitat in habitats]
     with TemporaryDirectory(dir=".") as folder:
         for name, rows in dict(lines=lines, nests=nests, rates=rates, areas=areas).items():
@@ -37,7 +53,8 @@ def estimate(habitats, lines, nests, rates):
     assert counted + excluded == len(nests) - 1
     assert excluded == report.count("outside the strip")
     rows = re.findall(r"^(\w+) +(\S+) +(\S+) to (\S+)", report.split("\n\n")[1], re.MULTILINE)
-    return {name: [float(number) for number in numbers] for name, *numbers in rows}
+    return {name: [*map(float, numbers), re.findall(rf"^{name}: (.*)", report, re.MULTILINE)]
+            for name, *numbers in rows}
 
 
 def estimate_each(surveys):

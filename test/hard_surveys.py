@@ -4,28 +4,12 @@
 These are known limits and not goals. If the method gets better, change them here and there.
 """
 import random
-from math import exp
 
-from forests import AREA_KM2, estimate_each, judge, walk
-
-# These are exact, so that their errors can't hide a range that's too narrow.
-RATES = ["rate,habitat,estimate,se", "share_building,,1,0", "nests_per_day,,1,0",
-         "days_to_decay,,250,0"]
-
-
-def survey(habitats, line_km, patchiness):
-    """Each habitat has a number of lines, of nests per km², and a half-normal scale in metres."""
-    lines, nests = ["line,habitat,length_km"], ["nest,line,distance_m,exclude"]
-    for name, (line_count, per_km2, scale) in habitats.items():
-        for number in range(line_count):
-            lines.append(f"{name}{number},{name},{line_km}")
-            for x in walk(line_km, patchiness() * per_km2, lambda x: exp(-(x / scale) ** 2 / 2)):
-                nests.append(f"{len(nests)},{name}{number},{x:.1f},")
-    return habitats, lines, nests, RATES
+from forests import AREA_KM2, estimate_each, half_normal_survey, judge
 
 
 def measure(habitats, line_km, patchiness):
-    surveys = estimate_each(survey(habitats, line_km, patchiness) for _ in range(200))
+    surveys = estimate_each(half_normal_survey(habitats, line_km, patchiness) for _ in range(200))
     return {name: judge(surveys, name, per_km2 / 250 * AREA_KM2)
             for name, (_, per_km2, _) in habitats.items()}
 

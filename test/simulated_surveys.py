@@ -41,6 +41,6 @@ for name, truth in TRUTH.items():
     assert 0.9 < ratio < 1.1 and 0.912 < coverage < 0.988
 
 # A survey far larger than any real one, with over 100,000 nests, closes in on the truth.
-for name, (value, low, high) in estimate(*survey(7000, VISIBILITIES[0], decay_cv=0)).items():
+for name, (value, low, high, _) in estimate(*survey(7000, VISIBILITIES[0], decay_cv=0)).items():
     print(f"{name}: {value} ({low} to {high})")
     assert abs(value / TRUTH[name] - 1) < 0.03
