@@ -1,5 +1,5 @@
 // The whole calculation, from the records to each habitat's density and population.
-import ./borrowing { Mismatch, Sums }
+import ./borrowing { Mismatch, Sums, is_mismatch_of }
 import ./density { Density, is_density_of }
 import ./fitting
 import ./habitats { Habitat, all_distances, has_every_nest, has_own_lines, has_own_nests }
@@ -76,6 +76,16 @@ pub fn analyze(inputs: Inputs) -> Analysis {
     none => result.population is none
     some(areas) =>
       result.population is some(found) and is_population_of(found, result.densities, areas)
+  }
+
+  // Just the habitats that have an estimate from the borrowed curve are checked, on counted nests.
+  claim result.mismatches.size == result.habitats.size
+  claim every at, habitat in result.habitats {
+    if habitat.nest_count() < inputs.min_sightings and result.densities[at] is not none {
+      is_mismatch_of(result.mismatches[at], habitat.distances, all_distances(result.habitats))
+    } else {
+      result.mismatches[at] is none
+    }
   }
 
   width = inputs.width else nests.usual_width(inputs.nests)
