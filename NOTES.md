@@ -1,7 +1,11 @@
 # Notes
 
 ## Open questions
-None.
+- Should Overall fall back on its two densities' ranges, as a habitat does? The ticket gives that only
+  to habitats. So if one habitat has no nests or one line in either survey, Overall is `unclear`,
+  however far the rest have fallen.
+- Should the areas file be able to name a habitat that only the earlier survey has? The ticket allows
+  that only of rates, so it stops the run, as it would with no earlier survey.
 
 ## Rules that always hold
 1. Every line that we walked counts toward the distance surveyed, even if we saw no nest on it.
@@ -17,6 +21,10 @@ None.
    whether the run stops.
 8. The notes that a habitat's nests are nearer or farther than the rest, or that its range is very
    wide, appear just when they're true of it. They change no number or exit code.
+9. In a comparison, each survey's report is exactly what it would get alone.
+10. No trend is called without two densities whose ranges, or whose ratio's range, bear it out. A survey
+    compared with itself is always `unclear`.
+11. Swapping the surveys, with their rates, swaps each habitat's `fell` and `rose`.
 
 ## Other rules
 - Files are UTF-8, with commas and decimal points. Other columns and blank rows are ignored, and so is
@@ -51,3 +59,22 @@ None.
   Rows for a rate that have the same estimate and se are taken to be from one study.
 - The total's range is never narrower than a rate that its habitats share would make it alone, and
   never wider than their ranges added together.
+
+## Other rules for a comparison
+- Only a rates file that serves both surveys may name either's habitats. With `--earlier-rates`, each
+  file may name only its own survey's.
+- The table lists today's habitats, as spelled today, and then those that only the earlier survey has.
+  A density is rounded as in its own survey's report, and a ratio by the same rules.
+- There's a ratio only if the earlier density is above 0. A trend goes by the unrounded range, so
+  "0.50 to 1.00" may be `fell` or `unclear`.
+- Overall has numbers only if every row above has both densities, and a range only if every row has one.
+- A ratio's range combines these independent parts as a density's does. Here w is a habitat's share of
+  today's population and v its share of the earlier one, on the same areas. In its own row, both are 1.
+  - Counts, for each habitat. With n nests on k lines, a line's residual is (its nests − its share of n
+    by length) / n × √(k/(k − 1)), or 0 in a survey where that habitat has no line of its name. The
+    squared cv is the sum over lines of (w × today's residual − v × the earlier)², but at least
+    w²/(today's n) + v²/(the earlier n). The degrees of freedom are the smaller k, less 1.
+  - Curve fit and curve choice, for each survey: the habitats' cvs, weighted by w or v and added up,
+    with their fewest degrees of freedom.
+  - Each study of a rate, known by its rate, estimate and se in either file: its cv times the difference
+    between the total w and the total v that use it.
