@@ -29,6 +29,8 @@ pub data Analysis {
   mismatches: List<Mismatch?>,
 }
 
+pub fn Analysis.has_every_density(self) -> Bool { @densities.all(density => density is not none) }
+
 // The total is none unless every habitat has an estimate.
 pub data Population { by_habitat: List<Estimate?>, total: Estimate? }
 

@@ -23,7 +23,13 @@ data Options {
   areas: cli.File?,  // CSV with the columns habitat, area_km2, to estimate the population
   width: Width?,  // exclude nests farther than this from the line (default: the farthest 5%)
   min_sightings: MinSightings = 60,  // the fewest nests that a curve may be fitted to
+  earlier_lines: cli.File?,  // the lines of an earlier survey, to compare this one with
+  earlier_nests: cli.File?,  // the nests of that survey
+  earlier_rates: cli.File?,  // the rates of that survey (default: RATES serves both)
 }
+  where earlier_lines is not none or (earlier_nests is none and earlier_rates is none),
+    "an earlier survey needs --earlier-lines",
+    earlier_nests is not none or earlier_lines is none, "an earlier survey needs --earlier-nests"
 
 type Width = F64 where 0.001 <= it <= nests.farthest_metres, "must be from 0.001 to 20000000"
 
@@ -32,46 +38,83 @@ Options is cli.Cli {
   nests as "NESTS",
   rates as "RATES",
   areas as "--areas AREAS",
-  width as "--width METRES"
+  width as "--width METRES",
+  earlier_lines as "--earlier-lines FILE",
+  earlier_nests as "--earlier-nests FILE",
+  earlier_rates as "--earlier-rates FILE"
 }
 
 // Each case holds the message for the user.
 type Failure = no_estimate(Text) | bad_input(Text) | output_lost(Text)
 
-fn load<T: Owned>(file: cli.File, parse: fn(Str) -> T fails Mistake) -> T {
-  text = io.read_text(file.path()) catch e { fail Failure.bad_input("{e.unquoted()}") }
-  parse(text) catch mistake {
-    place = if mistake.row is some(row) { "{file.text()}, row {row}" } else { "{file.text()}" }
-    fail Failure.bad_input("{place}: {mistake.message}")
-  }
+fn read_text(file: cli.File) -> Text {
+  io.read_text(file.path()) catch e { fail Failure.bad_input("{e.unquoted()}") }
 }
 
-fn read_inputs(options: Options) -> Inputs {
+fn mistake_in(file: cli.File, mistake: Mistake) -> Failure {
+  place = if mistake.row is some(row) { "{file.text()}, row {row}" } else { "{file.text()}" }
+  :bad_input("{place}: {mistake.message}")
+}
+
+fn load<T: Owned>(file: cli.File, parse: fn(Str) -> T fails Mistake) -> T {
+  text = read_text(file)
+  parse(text) catch mistake { fail mistake_in(file, mistake) }
+}
+
+// Returns today's inputs, and any earlier survey's.
+fn read_inputs(options: Options) -> (Inputs, Inputs?) {
   survey = load(options.lines, text => Survey.parse(text))
-  Inputs {
+  records = load(options.nests, text => nests.parse(text, survey))
+  any_earlier = options.earlier_lines.map(file => load(file, text => Survey.parse(text)))
+
+  // Both surveys may need this file, and a pipe can only be read once.
+  usual_rates = read_text(options.rates)
+  sharer: Survey? = if options.earlier_rates is none { any_earlier } else { none }
+  now = Inputs {
     survey,
-    nests: load(options.nests, text => nests.parse(text, survey)),
-    rates: load(options.rates, text => rates.parse(text, survey)),
+    nests: records,
+    rates: rates.parse(usual_rates, survey, sharer) catch e { fail mistake_in(options.rates, e) },
     areas_km2: options.areas.map(file => load(file, text => areas.parse(text, survey))),
     width: options.width.map(given => nests.to_metres(given)),
     min_sightings: options.min_sightings,
   }
+
+  earlier_survey = any_earlier else return (now, none)
+  earlier_nests = options.earlier_nests else panic("the earlier lines come with nests")
+  earlier = Inputs {
+    survey: earlier_survey,
+    nests: load(earlier_nests, text => nests.parse(text, earlier_survey)),
+    rates: if options.earlier_rates is some(file) {
+      load(file, text => rates.parse(text, earlier_survey))
+    } else {
+      rates.parse(usual_rates, earlier_survey, survey) catch e { fail mistake_in(options.rates, e) }
+    },
+    width: now.width,
+    min_sightings: now.min_sightings,
+  }
+
+  (now, earlier)
 }
 
 fn run(options: Options) {
-  // The report is of one analysis, with the minimum that was asked for.
+  // Each report is of one analysis, with the minimum that was asked for.
   claim before analyze(inputs) { inputs.min_sightings == options.min_sightings }
   claim before report.write(inputs, results) {
     any analyze(given) returned found { identical(given, inputs) and identical(found, results) }
   }
 
-  inputs = read_inputs(options)
+  (inputs, earlier_inputs) = read_inputs(options)
   results = analyze(inputs)
-  io.write_stdout(report.write(inputs, results)) catch e {
-    fail Failure.output_lost("the report is incomplete: {e}")
+  var text = report.write(inputs, results), is_complete = results.has_every_density()
+  if earlier_inputs is some(earlier) {
+    earlier_results = analyze(earlier)
+    text = "{text}\nEARLIER SURVEY\n\n{report.write(earlier, earlier_results)}"
+    is_complete = is_complete and earlier_results.has_every_density()
   }
 
-  if results.densities.any(density => density is none) {
+  io.write_stdout(text) catch e { fail Failure.output_lost("the report is incomplete: {e}") }
+
+  if not is_complete {
     fail Failure.no_estimate("not every habitat could be estimated: see the report's notes")
   }
 }

@@ -1,5 +1,6 @@
 // These tests run the real main on a simulated machine.
 import server/scenarios { CommandResult, run_command, write_file }
+import ./resurveys
 
 const lines_csv = "line,habitat,length_km\nP1,Peat,1\nP2,Peat,1.5\nH1,Hill,2\nH2,Hill,1\n"
 const nests_header = "nest,line,distance_m,exclude\n"
@@ -535,5 +536,110 @@ test "the report accounts for any records as a plain reading of the rules does" 
     expect printed.has("Hill 2 {Int(h1 == 0) + 1} 3.000 {h1}")
     heading = printed.find("EXCLUDED NESTS") else panic("there's no list")
     expect printed[heading + 2..] == exclusions
+  })
+}
+
+const small = "--min-sightings 20 --width 25"
+const both_surveys = "lines nests rates --earlier-lines old-lines --earlier-nests old-nests"
+
+fn with_surveys(earlier: Str, now: Str, scene: fn()) {
+  with_tool(() => {
+    write_file("old-lines", resurveys.lines_csv(earlier))
+    write_file("old-nests", resurveys.nests_csv(earlier))
+    write_file("lines", resurveys.lines_csv(now))
+    write_file("nests", resurveys.nests_csv(now))
+    write_file("rates", resurveys.rates_csv)
+    scene()
+  })
+}
+
+// Runs each survey alone, and joins their reports as a comparison should.
+fn reports_alone(options: Str = small, earlier_rates: Str = "rates") -> Text {
+  now = run_command("lines nests rates {options}")
+  earlier =
+    run_command("old-lines old-nests {earlier_rates} {options.trim_suffix(" --areas areas")}")
+  "{now.stdout}\nEARLIER SURVEY\n\n{earlier.stdout}"
+}
+
+test "an earlier survey needs both its lines and its nests" with scenarios {
+  with_tool(() => {
+    for (given, missing) in [
+      ("--earlier-lines lines", "--earlier-nests"),
+      ("--earlier-lines lines --earlier-rates rates", "--earlier-nests"),
+      ("--earlier-nests nests", "--earlier-lines"),
+      ("--earlier-nests nests --earlier-rates rates", "--earlier-lines"),
+      ("--earlier-rates rates", "--earlier-lines"),
+    ] {
+      expect run_command("lines nests rates {given}")
+        == refusal("an earlier survey needs {missing} (see --help)")
+    }
+  })
+}
+
+test "a mistake in any file of either survey stops the run, and names that file" with scenarios {
+  file = each("lines", "nests", "rates", "old-lines", "old-nests", "old-rates")
+  with_surveys(resurveys.peat_earlier, resurveys.peat_now, () => {
+    write_file("old-rates", resurveys.rates_csv)
+    write_file(file, "line,habitat,length_km,nest,distance_m,exclude,rate,estimate,se\nx\n")
+    expect run_command("{both_surveys} --earlier-rates old-rates")
+      == refusal("{file}, row 2: it has 1 cell, and not 9")
+  })
+}
+
+test "both reports are printed, with exit code 1, if either survey has no estimate" with scenarios {
+  surveys: List<Text> = [resurveys.too_few_nests, resurveys.peat_now]
+  first = each(0, 1)
+  with_surveys(surveys[first], surveys[1 - first], () => {
+    ran = run_command("{both_surveys} {small}")
+    expect ran.exit_code == 1 and ran.stdout.ends_with(reports_alone())
+  })
+}
+
+const burnt_decay = "days_to_decay,Burnt,150,30\n"
+const ridge_decay = "days_to_decay,Ridge,200,30\n"
+
+test "rates that serve both surveys may name a habitat that only one has" with scenarios {
+  with_surveys(resurveys.burnt_and_peat, resurveys.peat_and_ridge, () => {
+    write_file("areas", "habitat,area_km2\nPeat,400\nRidge,50\n")
+    write_file("rates", resurveys.rates_csv + burnt_decay + ridge_decay)
+    ran = run_command("{both_surveys} {small} --areas areas")
+
+    write_file("rates", resurveys.rates_csv + ridge_decay)
+    write_file("old-rates", resurveys.rates_csv + burnt_decay)
+    expect ran == success(reports_alone("{small} --areas areas", "old-rates"))
+  })
+}
+
+test "rates that serve both surveys are checked for the earlier one's habitats too" with scenarios {
+  with_surveys(resurveys.burnt_and_peat, resurveys.peat_and_ridge, () => {
+    usual = resurveys.rates_csv.replace(",,250", ",Peat,250") + ridge_decay
+    for (rows, message) in [
+      ("", "rates: there's no days_to_decay for Burnt"),
+      ("days_to_decay,Heath,150,30", "rates, row 6: no line is in the habitat Heath"),
+      ("days_to_decay,Burnt,150,", "rates, row 6: se is blank"),
+      (
+        "days_to_decay,Burnt,9,1\ndays_to_decay,BURNT,9,1",
+        "rates, row 7: days_to_decay was already given in row 6",
+      ),
+    ] {
+      write_file("rates", usual + rows)
+      expect run_command(both_surveys) == refusal(message)
+    }
+  })
+}
+
+test "a file that serves one survey can't name the other's habitats" with scenarios {
+  with_surveys(resurveys.burnt_and_peat, resurveys.peat_and_ridge, () => {
+    write_file("areas", "habitat,area_km2\nPeat,400\nRidge,50\nBurnt,9\n")
+    expect run_command("{both_surveys} --areas areas")
+      == refusal("areas, row 4: no line is in the habitat Burnt")
+
+    write_file("old-rates", resurveys.rates_csv + ridge_decay)
+    expect run_command("{both_surveys} --earlier-rates old-rates")
+      == refusal("old-rates, row 5: no line is in the habitat Ridge")
+
+    write_file("rates", resurveys.rates_csv + burnt_decay)
+    expect run_command("{both_surveys} --earlier-rates old-rates")
+      == refusal("rates, row 5: no line is in the habitat Burnt")
   })
 }

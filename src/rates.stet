@@ -41,7 +41,8 @@ pub fn Rates.nests_per_orangutan(self) -> F64 {
 }
 
 // Returns each habitat's rates. A row with no habitat is for those that have no row of their own.
-pub fn parse(text: Str, survey: Survey) -> List<Rates> {
+// If the file also serves an `other` survey, rows that only it needs are checked when it's parsed.
+pub fn parse(text: Str, survey: Survey, other: Survey? = none) -> List<Rates> {
   // No habitat gets a rate that was measured for another.
   claim if succeeds {
     result.size == survey.habitats.size and every at, rates in result {
@@ -52,6 +53,8 @@ pub fn parse(text: Str, survey: Survey) -> List<Rates> {
   var given = Map<(Rate, Size?), Measurement>()
   sheet.each_row(text, ["rate", "habitat", "estimate", "se"], row => {
     invariant every key, known in given { key == (known.rate, known.habitat) }
+
+    if is_only_for(other, row, survey) { return }
 
     measurement = parse_measurement(row, survey)
     if given.get((measurement.rate, measurement.habitat)) is some(earlier) {
@@ -73,6 +76,11 @@ pub fn parse(text: Str, survey: Survey) -> List<Rates> {
   }
 
   by_habitat
+}
+
+fn is_only_for(other: Survey?, row: sheet.Row, survey: Survey) -> Bool {
+  name = row.optional_text("habitat") else return false
+  other?.find_habitat(name) is not none and survey.find_habitat(name) is none
 }
 
 fn parse_measurement(row: sheet.Row, survey: Survey) -> Measurement {

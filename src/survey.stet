@@ -35,7 +35,7 @@ pub fn Survey.habitat_of(self, row: sheet.Row) -> Size {
   @find_habitat(name) else fail row.mistake("no line is in the habitat {name}")
 }
 
-fn Survey.find_habitat(self, name: Str) -> Size? { @habitat_positions.get(key_of(name)) }
+pub fn Survey.find_habitat(self, name: Str) -> Size? { @habitat_positions.get(key_of(name)) }
 
 fn Survey.add_line(edit self, row: sheet.Row) {
   name = row.text("line")
