@@ -4,6 +4,7 @@ import io
 import system
 import ./analysis { Inputs, analyze }
 import ./areas
+import ./comparison { compare }
 import ./fitting
 import ./nests
 import ./rates
@@ -108,7 +109,8 @@ fn run(options: Options) {
   var text = report.write(inputs, results), is_complete = results.has_every_density()
   if earlier_inputs is some(earlier) {
     earlier_results = analyze(earlier)
-    text = "{text}\nEARLIER SURVEY\n\n{report.write(earlier, earlier_results)}"
+    changes = compare(earlier_results, results, inputs.areas_km2)
+    text = report.write_comparison(changes, report.write(earlier, earlier_results), text)
     is_complete = is_complete and earlier_results.has_every_density()
   }
 

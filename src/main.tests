@@ -561,6 +561,8 @@ fn reports_alone(options: Str = small, earlier_rates: Str = "rates") -> Text {
   "{now.stdout}\nEARLIER SURVEY\n\n{earlier.stdout}"
 }
 
+fn comparison_of(reports: Str, changes: Str) -> CommandResult { success("{changes}\n\n{reports}") }
+
 test "an earlier survey needs both its lines and its nests" with scenarios {
   with_tool(() => {
     for (given, missing) in [
@@ -606,7 +608,14 @@ test "rates that serve both surveys may name a habitat that only one has" with s
 
     write_file("rates", resurveys.rates_csv + ridge_decay)
     write_file("old-rates", resurveys.rates_csv + burnt_decay)
-    expect ran == success(reports_alone("{small} --areas areas", "old-rates"))
+    expect ran == comparison_of(reports_alone("{small} --areas areas", "old-rates"), """
+      CHANGE IN ORANGUTANS PER KM²
+      Habitat  Earlier   Now  Ratio  95% range  Trend    Largest uncertainty
+      Peat        1.02  0.94   0.92          -  unclear  -
+      Ridge          -  0.36      -          -  unclear  -
+      Burnt       0.73     -      -          -  unclear  -
+      Overall        -     -      -          -  unclear  -
+      """)
   })
 }
 
@@ -641,5 +650,32 @@ test "a file that serves one survey can't name the other's habitats" with scenar
     write_file("rates", resurveys.rates_csv + burnt_decay)
     expect run_command("{both_surveys} --earlier-rates old-rates")
       == refusal("rates, row 5: no line is in the habitat Burnt")
+  })
+}
+
+test "a survey with no estimate shows no trend" with scenarios {
+  with_surveys(resurveys.too_few_nests, resurveys.peat_now, () => {
+    expect run_command("{both_surveys} {small}").stdout
+      == comparison_of(reports_alone(), """
+        CHANGE IN ORANGUTANS PER KM²
+        Habitat  Earlier   Now  Ratio  95% range  Trend    Largest uncertainty
+        Peat           -  0.56      -          -  unclear  -
+        """).stdout
+  })
+}
+
+test "Overall weights each survey's densities by today's areas" with scenarios {
+  // Every line has these nests, so a line's density is 3.03 divided by its length.
+  seen = small_survey_distances.map(distance => "{distance}").join(" ")
+  with_surveys("H,hill,1 {seen} P,peat,2 {seen}", "P,Peat,4 {seen} H,Hill,10 {seen}", () => {
+    write_file("areas", "habitat,area_km2\nHill,100\nPeat,300\n")
+    options = "{small} --areas areas"
+    expect run_command("{both_surveys} {options}") == comparison_of(reports_alone(options), """
+      CHANGE IN ORANGUTANS PER KM²
+      Habitat  Earlier   Now  Ratio  95% range  Trend    Largest uncertainty
+      Peat        1.51  0.76   0.50          -  unclear  -
+      Hill        3.03  0.30   0.10          -  unclear  -
+      Overall     1.89  0.64   0.34          -  unclear  -
+      """)
   })
 }

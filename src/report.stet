@@ -3,6 +3,7 @@ import printf
 import unicode
 import ./analysis { Analysis, Inputs, Population }
 import ./borrowing { Mismatch }
+import ./comparison { Change, Comparison }
 import ./fitting { Family }
 import ./habitats { Habitat }
 import ./nests { Metres, Nest, Reason, Verdict }
@@ -19,6 +20,25 @@ pub fn write(inputs: Inputs, results: Analysis) -> Text {
     exclusions(inputs.nests, results.verdicts),
   ]
   sections.filter(section => not section.is_empty()).join("\n")
+}
+
+// Puts the table of changes above the two surveys' own reports.
+pub fn write_comparison(changes: Comparison, earlier_report: Str, report: Str) -> Text {
+  var rows: List<List<Text>> = [
+    ["Habitat", "Earlier", "Now", "Ratio", "95% range", "Trend", "Largest uncertainty"],
+  ]
+  for change in changes.by_habitat { rows.push(change_cells(change)) }
+  if changes.overall is some(change) { rows.push(change_cells(change)) }
+
+  columns = unicode.format_table(rows, [:left, :right, :right, :right, :right])
+  "CHANGE IN ORANGUTANS PER KM²\n{columns}\n{report}\nEARLIER SURVEY\n\n{earlier_report}"
+}
+
+fn change_cells(change: Change) -> List<Text> {
+  earlier = estimate_cells(change.earlier, places: 2)[0]
+  now = estimate_cells(change.now, places: 2)[0]
+  ratio = change.ratio().map(known => rounded(known, 2)) else "-"
+  [change.name, earlier, now, ratio, "-", change.trend().name, "-"]
 }
 
 const estimate_headings: List<Text> = ["Orangutans", "95% range", "Largest uncertainty"]
