@@ -9,8 +9,8 @@ import ./visibility { Contest }
 // A team that should see this many nests sees none 2.5% of the time, if nests lie at random.
 const most_nests_when_none_seen = 3.6888794541139363
 
-// Both are per km².
-pub data Density { nests: F64, orangutans: Estimate }
+// The nests and orangutans are per km². `factors` are the errors in the curve and the rates.
+pub data Density { nests: F64, orangutans: Estimate, factors: List<Factor> }
 
 // Whether these are README.md's two formulas, for this habitat, these rates and the winning curve.
 pub spec fn is_density_of(
@@ -88,6 +88,7 @@ pub fn estimate(habitat: Habitat, width: Metres, contest: Contest, rates: Rates)
   Density {
     nests: F64(habitat.nest_count()) / effective_km2,
     orangutans: from_counts(habitat, per_nest_seen, factors),
+    factors,
   }
 }
 

@@ -1,10 +1,12 @@
 import ./habitats { WalkedLine }
+import ./sheet { key_of }
 import ./survey { Km }
 import ./uncertainty { Range }
 
 // Each line has a length in km and a count of nests.
 fn habitat_with(lines: [(Int, Int)]) -> Habitat {
-  walked = lines.map(((km, nest_count)) => WalkedLine { length: Km(km), nest_count })
+  walked =
+    lines.map(((km, nest_count)) => WalkedLine { key: key_of(""), length: Km(km), nest_count })
   Habitat {
     name: "Forest",
     surveyed: walked.sum(line => line.length),

@@ -2,9 +2,10 @@
 part proofs/habitats
 
 import ./nests { Metres, Sighting }
+import ./sheet { NameKey }
 import ./survey { Km, Line, Survey }
 
-pub data WalkedLine { length: Km, nest_count: Int }
+pub data WalkedLine { key: NameKey, length: Km, nest_count: Int }
 
 pub data Habitat {
   name: Text,
@@ -160,7 +161,12 @@ fn gather(
 
     if line.habitat != position { continue }
     habitat.surveyed += line.length
-    habitat.lines.push(WalkedLine { length: line.length, nest_count: by_line[at].size })
+    habitat.lines.push(WalkedLine {
+      key: line.key,
+      length: line.length,
+      nest_count: by_line[at].size,
+    })
+
     habitat.distances.extend(by_line[at])
   }
 

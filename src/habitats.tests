@@ -5,13 +5,16 @@ test "lines and habitats with no nests are still surveyed" {
     Habitat {
       name: "Peat",
       surveyed: 3.5,
-      lines: [WalkedLine { length: 1, nest_count: 0 }, WalkedLine { length: 2.5, nest_count: 2 }],
+      lines: [
+        WalkedLine { key: sheet.key_of("A"), length: 1, nest_count: 0 },
+        WalkedLine { key: sheet.key_of("C"), length: 2.5, nest_count: 2 },
+      ],
       distances: [7, 3],
     },
     Habitat {
       name: "Hill",
       surveyed: 4,
-      lines: [WalkedLine { length: 4, nest_count: 0 }],
+      lines: [WalkedLine { key: sheet.key_of("B"), length: 4, nest_count: 0 }],
       distances: [],
     },
   ]

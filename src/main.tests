@@ -610,11 +610,11 @@ test "rates that serve both surveys may name a habitat that only one has" with s
     write_file("old-rates", resurveys.rates_csv + burnt_decay)
     expect ran == comparison_of(reports_alone("{small} --areas areas", "old-rates"), """
       CHANGE IN ORANGUTANS PER KM²
-      Habitat  Earlier   Now  Ratio  95% range  Trend    Largest uncertainty
-      Peat        1.02  0.94   0.92          -  unclear  -
-      Ridge          -  0.36      -          -  unclear  -
-      Burnt       0.73     -      -          -  unclear  -
-      Overall        -     -      -          -  unclear  -
+      Habitat  Earlier   Now  Ratio     95% range  Trend    Largest uncertainty
+      Peat        1.02  0.94   0.92  0.42 to 2.00  unclear  nest counts on the lines (70%)
+      Ridge          -  0.36      -             -  unclear  -
+      Burnt       0.73     -      -             -  unclear  -
+      Overall        -     -      -             -  unclear  -
       """)
   })
 }
@@ -676,6 +676,79 @@ test "Overall weights each survey's densities by today's areas" with scenarios {
       Peat        1.51  0.76   0.50          -  unclear  -
       Hill        3.03  0.30   0.10          -  unclear  -
       Overall     1.89  0.64   0.34          -  unclear  -
+      """)
+  })
+}
+
+test "a fall shows although the two densities' ranges overlap" with scenarios {
+  with_surveys(resurveys.peat_earlier, resurveys.peat_now, () => {
+    expect run_command("{both_surveys} {small}") == comparison_of(reports_alone(), """
+      CHANGE IN ORANGUTANS PER KM²
+      Habitat  Earlier   Now  Ratio     95% range  Trend  Largest uncertainty
+      Peat        1.45  0.56   0.39  0.22 to 0.69  fell   nest counts on the lines (58%)
+      """)
+  })
+}
+
+test "a rate cancels if it's copied into the earlier file, but not if it has changed"
+    with scenarios {
+  with_surveys(resurveys.peat_earlier, resurveys.peat_now, () => {
+    command = "{both_surveys} {small} --earlier-rates old-rates"
+    write_file("old-rates", resurveys.rates_csv.replace(",,250,35", ",Peat,250.0,35.0"))
+    expect run_command(command) == run_command("{both_surveys} {small}")
+
+    write_file("old-rates", resurveys.rates_csv.replace("250,35", "320,110"))
+    expect run_command(command) == comparison_of(reports_alone(small, "old-rates"), """
+      CHANGE IN ORANGUTANS PER KM²
+      Habitat  Earlier   Now  Ratio     95% range  Trend    Largest uncertainty
+      Peat        1.13  0.56   0.50  0.21 to 1.19  unclear  nest decay time (64%)
+      """)
+  })
+}
+
+test "lines match by name, and each survey has its own strip and exclusions" with scenarios {
+  with_surveys(resurveys.six_lines, resurveys.three_lines_kept, () => {
+    write_file(
+      "old-nests",
+      resurveys.nests_csv(resurveys.six_lines) + "x1,P1,3,squirrel\nx2,P7,4,\n",
+    )
+    options = "--min-sightings 20"
+    expect run_command("{both_surveys} {options}") == comparison_of(reports_alone(options), """
+      CHANGE IN ORANGUTANS PER KM²
+      Habitat  Earlier   Now  Ratio     95% range  Trend    Largest uncertainty
+      PEAT        0.80  0.75   0.93  0.22 to 4.03  unclear  nest counts on the lines (89%)
+      """)
+  })
+}
+
+test "Overall follows the habitat that has most of the orangutans" with scenarios {
+  with_surveys(resurveys.hill_and_peat, resurveys.peat_and_hill, () => {
+    write_file("rates", resurveys.rates_csv + "days_to_decay,Peat,365,70\n")
+    write_file("areas", "habitat,area_km2\nPeat,400\nHill,40\n")
+    options = "{small} --areas areas"
+    expect run_command("{both_surveys} {options}") == comparison_of(reports_alone(options), """
+      CHANGE IN ORANGUTANS PER KM²
+      Habitat  Earlier   Now  Ratio     95% range  Trend  Largest uncertainty
+      Peat        1.24  0.48   0.38  0.21 to 0.69  fell   nest counts on the lines (64%)
+      Hill        0.34  1.12   3.30  1.54 to 7.09  rose   nest counts on the lines (83%)
+      Overall     1.16  0.53   0.46  0.27 to 0.78  fell   nest counts on the lines (59%)
+      """)
+  })
+}
+
+test "a ratio has no range with no nests or one line, and then nor has Overall" with scenarios {
+  with_surveys(resurveys.before_fire, resurveys.after_fire, () => {
+    write_file("areas", "habitat,area_km2\nPeat,400\nBurnt,100\nRegrown,30\nEmpty,20\nSingle,10\n")
+    options = "{small} --areas areas"
+    expect run_command("{both_surveys} {options}") == comparison_of(reports_alone(options), """
+      CHANGE IN ORANGUTANS PER KM²
+      Habitat  Earlier   Now  Ratio     95% range  Trend    Largest uncertainty
+      Peat        0.89  0.94   1.05  0.48 to 2.30  unclear  nest counts on the lines (64%)
+      Burnt       0.87  0.00   0.00             -  fell     -
+      Regrown     0.00  0.10      -             -  unclear  -
+      Empty       0.00  0.00      -             -  unclear  -
+      Single      1.31  0.15   0.11             -  unclear  -
+      Overall     0.82  0.68   0.83             -  unclear  -
       """)
   })
 }

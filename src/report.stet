@@ -7,7 +7,7 @@ import ./comparison { Change, Comparison }
 import ./fitting { Family }
 import ./habitats { Habitat }
 import ./nests { Metres, Nest, Reason, Verdict }
-import ./uncertainty { Estimate }
+import ./uncertainty { Estimate, Range }
 import ./visibility { Contest, Contests }
 
 pub fn write(inputs: Inputs, results: Analysis) -> Text {
@@ -37,8 +37,8 @@ pub fn write_comparison(changes: Comparison, earlier_report: Str, report: Str) -
 fn change_cells(change: Change) -> List<Text> {
   earlier = estimate_cells(change.earlier, places: 2)[0]
   now = estimate_cells(change.now, places: 2)[0]
-  ratio = change.ratio().map(known => rounded(known, 2)) else "-"
-  [change.name, earlier, now, ratio, "-", change.trend().name, "-"]
+  [ratio, range, largest] = range_cells(change.ratio(), change.range, places: 2)
+  [change.name, earlier, now, ratio, range, change.trend().name, largest]
 }
 
 const estimate_headings: List<Text> = ["Orangutans", "95% range", "Largest uncertainty"]
@@ -65,11 +65,15 @@ fn population(habitats: [Habitat], counted: Population) -> Text {
 }
 
 fn estimate_cells(estimate: Estimate?, places: Int) -> List<Text> {
-  known = estimate else return ["-", "-", "-"]
-  range = known.range() else return [rounded(known.value, places), "-", "-"]
+  copy range_cells(estimate?.value, estimate?.range(), places)[..]
+}
+
+fn range_cells(value: F64?, any_range: Range?, places: Int) -> [Text; 3] {
+  known = value else return ["-", "-", "-"]
+  range = any_range else return [rounded(known, places), "-", "-"]
   shown = places_to_tell_apart(range.low, range.high, places)
   [
-    rounded(known.value, shown),
+    rounded(known, shown),
     "{rounded(range.low, shown)} to {rounded(range.high, shown)}",
     "{range.largest_source.title} ({percent(range.largest_share)})",
   ]

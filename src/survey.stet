@@ -8,7 +8,7 @@ const shortest_line_km = 0.001
 const longest_line_km = 40_000.0  // Once around the Earth.
 
 // `habitat` is a position in the survey's `habitats`.
-pub data Line { habitat: Size, length: Km }
+pub data Line { key: NameKey, habitat: Size, length: Km }
 
 pub type Survey {
   pub readonly habitats: List<Text> = [],
@@ -44,8 +44,9 @@ fn Survey.add_line(edit self, row: sheet.Row) {
   length = Km.from_float(row.quantity("length_km", shortest_line_km, longest_line_km), :half_even)
     else panic("the longest line fits")
   habitat = @find_or_add_habitat(row.text("habitat"))
-  @line_positions[key_of(name)] = @lines.size
-  @lines.push(Line { habitat, length })
+  key = key_of(name)
+  @line_positions[key] = @lines.size
+  @lines.push(Line { key, habitat, length })
 }
 
 fn Survey.find_or_add_habitat(edit self, name: Str) -> Size {

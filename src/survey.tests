@@ -4,9 +4,9 @@ test "a habitat is the same however it's capitalized, and keeps its first spelli
   survey = Survey.parse("{header}A,Peat swamp,1.5\nB,Hill,2\nC,PEAT SWAMP ,0.1234567\n")
   expect survey.habitats == ["Peat swamp", "Hill"]
   expect survey.lines == [
-    Line { habitat: 0, length: 1.5 },
-    Line { habitat: 1, length: 2 },
-    Line { habitat: 0, length: 0.123457 },
+    Line { key: key_of("A"), habitat: 0, length: 1.5 },
+    Line { key: key_of("B"), habitat: 1, length: 2 },
+    Line { key: key_of("C"), habitat: 0, length: 0.123457 },
   ]
   expect survey.find_line("c") == 2
   expect survey.find_line("D") is none

@@ -1,0 +1,102 @@
+// The range for the ratio of two surveys' densities, in which the errors that they share cancel.
+import math
+import ./density { Density }
+import ./habitats { Habitat }
+import ./pairing { pair_up }
+import ./uncertainty { Estimate, Factor, Origin, Range, Source }
+
+// A habitat as one survey found it. range_of sets `share`, its part of that survey's population.
+pub data Visit { habitat: Habitat, density: Density, share: F64 = 1.0 }
+
+fn Visit.per_km2(self) -> F64 { @density.orangutans.value }
+
+pub data Resurvey { earlier: Visit, now: Visit }
+
+// Returns the earlier population and today's, on the same areas.
+pub fn populations(habitats: [Resurvey], areas_km2: [F64]) -> (F64, F64) {
+  earlier = math.dot(habitats.map(both => both.earlier.per_km2()), areas_km2)
+  now = math.dot(habitats.map(both => both.now.per_km2()), areas_km2)
+  (earlier, now)
+}
+
+// The range for today's population in these habitats divided by the earlier one.
+pub fn range_of(take habitats: List<Resurvey>, areas_km2: [F64]) -> Range? {
+  if not habitats.all(both => both.earlier.shows_variation() and both.now.shows_variation()) {
+    return none
+  }
+
+  (earlier, now) = populations(habitats, areas_km2)
+  for at, edit both in habitats {
+    both.earlier.share = both.earlier.per_km2() * areas_km2[at] / earlier
+    both.now.share = both.now.per_km2() * areas_km2[at] / now
+  }
+
+  // A sum's rounding depends on its order. Sorting here and in count_factor, and dividing last,
+  // keep a trend that's at the very edge of `unclear` the same when the surveys are swapped.
+  factors = (habitats.map(both => count_factor(both)) + curve_and_rate_factors(habitats)).sorted_by(
+    factor => (factor.cv, factor.degrees_of_freedom)
+  )
+  around_one = Estimate.of_product(1.0, factors).range() else panic("a product has a range")
+  spread = around_one.high
+  Range { ..around_one, low: now / (earlier * spread), high: now * spread / earlier }
+}
+
+fn Visit.shows_variation(self) -> Bool { @habitat.nest_count() > 0 and @habitat.lines.size >= 2 }
+
+// A line that's rich or poor in both surveys adds little to this.
+fn count_factor(both: Resurvey) -> Factor {
+  Resurvey { earlier, now } = both
+  lines =
+    pair_up(earlier.habitat.lines.map(line => line.key), now.habitat.lines.map(line => line.key))
+  squares = lines.map(line => (now.residual(line.now) - earlier.residual(line.earlier)).powi(2))
+  scatter = math.sum(squares.sorted_by(square => square))
+
+  // Two surveys can agree by luck, so the variance is at least that of two Poisson counts.
+  Factor {
+    source: :nest_counts,
+    cv: max(scatter, now.poisson_variance() + earlier.poisson_variance()).sqrt(),
+    degrees_of_freedom: F64(min(earlier.habitat.lines.size, now.habitat.lines.size) - 1),
+  }
+}
+
+// How far a line's count is from its share by length, weighted by the habitat's share.
+fn Visit.residual(self, position: Size?) -> F64 {
+  line = @habitat.lines[position else return 0.0]
+  nest_count = F64(@habitat.nest_count())
+  line_count = F64(@habitat.lines.size)
+  expected = nest_count * F64(line.length) / F64(@habitat.surveyed)
+  @share * (F64(line.nest_count) - expected) / nest_count * (line_count / (line_count - 1.0)).sqrt()
+}
+
+fn Visit.poisson_variance(self) -> F64 { @share.powi(2) / F64(@habitat.nest_count()) }
+
+// Each survey's curves err on their own, but a study of a rate errs the same way in both.
+fn curve_and_rate_factors(habitats: [Resurvey]) -> List<Factor> {
+  var earlier = Totals(), now = Totals()
+  for both in habitats {
+    add_weighted(edit earlier, both.earlier)
+    add_weighted(edit now, both.now)
+  }
+
+  var earlier_alone = List<Factor>()
+  for key, factor in earlier {
+    if factor.origin is :study(_, _) and edit now.get(key) is some(same_study) {
+      same_study.cv = (same_study.cv - factor.cv).abs()
+    } else {
+      earlier_alone.push(factor)
+    }
+  }
+
+  earlier_alone + now.values()
+}
+
+// One survey's errors, each added up over the habitats that share it.
+type Totals = Map<(Source, Origin), Factor>
+
+fn add_weighted(edit totals: Totals, visit: Visit) {
+  for factor in visit.density.factors {
+    edit total = totals.get_or_insert((factor.source, factor.origin), Factor { ..factor, cv: 0.0 })
+    total.cv += visit.share * factor.cv
+    total.degrees_of_freedom = min(total.degrees_of_freedom, factor.degrees_of_freedom)
+  }
+}
