@@ -30,3 +30,16 @@ test "an estimate is always shown inside its range" (thousandths: u16, below: u8
 }
 
 fn number(text: Str) -> F64 { text.to_float() else panic("no number") }
+
+test "a change's densities are rounded as in their own reports, and its ratio along with its range" {
+  margins: List<Margin> = [Margin { source: :nest_counts, below: 0.002, above: 0.002 }]
+  change = Change {
+    name: "Peat",
+    earlier: Estimate { value: 1.0, margins: none },
+    now: Estimate { value: 0.022, margins },
+    range: Range { low: 0.021, high: 0.024, largest_source: :decay_time, largest_share: 0.5 },
+  }
+
+  expect change_cells(change)
+    == ["Peat", "1.00", "0.022", "0.022", "0.021 to 0.024", "fell", "nest decay time (50%)"]
+}
