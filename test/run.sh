@@ -23,3 +23,11 @@ expect_text err 'no such file or folder'
 
 expect_exit 0 "$PROGRAM" --help
 expect_text out usage
+
+# README.md's comparison is what the example gives, even if the rates come through a pipe.
+top=$(dirname "$0")/..
+cat "$top/example/rates.csv" | expect_exit 0 "$PROGRAM" \
+  "$top/example/lines.csv" "$top/example/nests.csv" /dev/stdin --areas "$top/example/areas.csv" \
+  --earlier-lines "$top/example/lines.csv" --earlier-nests "$top/example/earlier-nests.csv"
+sed -n '/^CHANGE IN/,/^Overall/p' "$top/README.md" > expected
+sed '/^Overall/q' out | diff expected -
