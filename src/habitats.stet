@@ -16,7 +16,8 @@ pub data Habitat {
 
 pub fn Habitat.nest_count(self) -> Size { @distances.size }
 
-// Whether a habitat has just its own lines, each with its own length and count, even if that's 0.
+// Whether a habitat has just its own lines, each with its own name, length and count, even if
+// that's 0.
 pub spec fn has_own_lines(
   habitat: Habitat,
   position: Int,
@@ -25,6 +26,7 @@ pub spec fn has_own_lines(
 ) -> Bool {
   own = range_list(0, lines.size).filter(at => lines[at].habitat == position)
   habitat.surveyed == lines.filter(line => line.habitat == position).sum(line => line.length)
+    and habitat.lines.map(line => line.key) == own.map(at => lines[at].key)
     and habitat.lines.map(line => line.length) == own.map(at => lines[at].length)
     and habitat.lines.map(line => line.nest_count)
       == own.map(at => sightings.count(seen => seen.line == at))
@@ -149,6 +151,8 @@ fn gather(
 
   var habitat = Habitat { name, surveyed: 0, lines: [], distances: [] }
   for at, line in lines {
+    invariant habitat.lines.map(walked => walked.key)
+      == range_list(0, at).filter(i => lines[i].habitat == position).map(i => lines[i].key)
     invariant habitat.lines.map(walked => walked.length)
       == range_list(0, at).filter(i => lines[i].habitat == position).map(i => lines[i].length)
     invariant habitat.lines.map(walked => walked.nest_count)

@@ -64,6 +64,12 @@ fn load<T: Owned>(file: cli.File, parse: fn(Str) -> T fails Mistake) -> T {
 
 // Returns today's inputs, and any earlier survey's.
 fn read_inputs(options: Options) -> (Inputs, Inputs?) {
+  claim if succeeds and result is (today, some(then)) {
+    then.width == today.width
+      and then.min_sightings == today.min_sightings
+      and then.areas_km2 is none
+  }
+
   survey = load(options.lines, text => Survey.parse(text))
   records = load(options.nests, text => nests.parse(text, survey))
   any_earlier = options.earlier_lines.map(file => load(file, text => Survey.parse(text)))
@@ -102,6 +108,14 @@ fn run(options: Options) {
   claim before analyze(inputs) { inputs.min_sightings == options.min_sightings }
   claim before report.write(inputs, results) {
     any analyze(given) returned found { identical(given, inputs) and identical(found, results) }
+  }
+
+  // The two surveys are compared the right way round.
+  claim before compare(earlier, now, _) {
+    any read_inputs(_) returned (today, some(then)) {
+      (any analyze(given) returned found { identical(given, then) and identical(found, earlier) })
+        and any analyze(given) returned found { identical(given, today) and identical(found, now) }
+    }
   }
 
   (inputs, earlier_inputs) = read_inputs(options)
