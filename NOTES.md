@@ -1,11 +1,11 @@
 # Notes
 
 ## Open questions
-- Should Overall fall back on its two densities' ranges, as a habitat does? The ticket gives that only
-  to habitats. So if one habitat has no nests or one line in either survey, Overall is `unclear`,
-  however far the rest have fallen.
-- Should the areas file be able to name a habitat that only the earlier survey has? The ticket allows
-  that only of rates, so it stops the run, as it would with no earlier survey.
+- What should happen if a group has too few nests for a curve? The ticket doesn't say. Fitting one anyway
+  would let a habitat that's alone in its group break rule 4, so its habitats borrow the whole survey's,
+  with the usual note. The report doesn't say that the group was passed over.
+- What if a group has enough nests, but no curve can be fitted to them? Those that borrow from it get no
+  estimate, as a habitat does with its own nests. They don't go on to the whole survey's curve.
 
 ## Rules that always hold
 1. Every line that we walked counts toward the distance surveyed, even if we saw no nest on it.
@@ -25,6 +25,9 @@
 10. No trend is called without two densities whose ranges, or whose ratio's range, bear it out. A survey
     compared with itself is always `unclear`.
 11. Swapping the surveys, with their rates, swaps each habitat's `fell` and `rose`.
+12. With no group named, the `curve_group` column changes nothing in the report.
+13. Groups never change which nests are counted, or the estimate for a habitat that has its own curve or
+    no group.
 
 ## Other rules
 - Files are UTF-8, with commas and decimal points. Other columns and blank rows are ignored, and so is
@@ -39,15 +42,23 @@
   stops the run if they don't. `exclude` applies to its own row, so it can settle which one counts.
 - The strip has one width for the whole survey, and a nest at its edge counts. Only counted nests go
   toward the minimum for a curve.
-- A habitat with too few nests borrows the whole survey's curve, even if it has 59 of that curve's 60
-  nests. If the whole survey has too few as well, there's no curve and no density.
+- A habitat is in the group that any of its lines names. If they name two, the run stops at the first
+  row that disagrees, and it stops if there are two `curve_group` columns. A group is shown as first spelled.
+- A habitat with too few nests borrows its group's curve if the group has enough, and otherwise the whole
+  survey's, even if it has 59 of that curve's 60 nests. If the whole survey has too few as well, there's
+  no curve and no density.
+- A group's curves use the counted nests of all its habitats, even those with curves of their own. The
+  whole survey's use every counted nest, grouped or not.
+- VISIBILITY CURVES lists the habitats' own curves, then each group that's borrowed from, in the order
+  that the lines file first names them, and last the whole survey's, if that's borrowed from.
 - The hazard-rate curve's shape is from 2 to 20. A curve that the distances can't determine drops out
   of the contest, and if all do, there's no estimate.
 - If the chosen curve fails a Kolmogorov-Smirnov test at 5%, the estimate comes with a warning.
-- A habitat with an estimate from the borrowed curve is said to have nearer or farther nests if its mean
-  distance is below or above the whole survey's by more than 1.96 × s × √(1/n − 1/N). It has n counted
-  nests, the survey has N with those included, and s is the standard deviation of the N, with divisor
-  N − 1. Neither is said if n or s is 0. The note comes right after the one that it borrows.
+- A habitat with an estimate from a borrowed curve is said to have nearer or farther nests if its mean
+  distance is below or above that of the curve's nests by more than 1.96 × s × √(1/n − 1/N). It has n
+  counted nests, and the group or survey that it borrows from has N with those included. s is the standard
+  deviation of the N, with divisor N − 1. Neither is said if n or s is 0. The note comes right after the
+  one that it borrows.
 - A habitat's last note is that its range is very wide if its density is above 0, and its upper limit is
   more than ten times that before rounding. It's said with or without areas.
 - A range is log-normal, with Student's t, so two or three lines give a very wide one. Counts are
@@ -62,12 +73,14 @@
 
 ## Other rules for a comparison
 - Only a rates file that serves both surveys may name either's habitats. With `--earlier-rates`, each
-  file may name only its own survey's.
+  file may name only its own survey's. An area for a habitat that only the earlier survey has stops the run.
+- Each survey's groups come from its own lines file.
 - The table lists today's habitats, as spelled today, and then those that only the earlier survey has.
   A density is rounded as in its own survey's report, and a ratio by the same rules.
 - There's a ratio only if the earlier density is above 0. A trend goes by the unrounded range, so
   "0.50 to 1.00" may be `fell` or `unclear`.
 - Overall has numbers only if every row above has both densities, and a range only if every row has one.
+  It never falls back on its densities' ranges.
 - A ratio's range combines these independent parts as a density's does. Here w is a habitat's share of
   today's population and v its share of the earlier one, on the same areas. In its own row, both are 1.
   - Counts, for each habitat. With n nests on k lines, a line's residual is (its nests − its share of n
