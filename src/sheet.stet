@@ -14,22 +14,34 @@ pub type Row { pub readonly number: Int, cells: Map<Text, Text> }
 
 // Passes on each row that isn't blank. The file must have all of `columns`, and may have others.
 // `means_blank` is given a column and a trimmed cell, and says whether to read that as a blank.
+// Each of `optional_columns` that the file lacks is blank in every row.
 pub fn each_row(
   text: Str,
   columns: [Str],
   visit: fn(Row) fails Mistake,
   means_blank: fn(Str, Str) -> Bool = never_means_blank,
+  optional_columns: [Str] = [],
 ) {
   var reader = csv.reader(text, ',')
   headings: List<Text> = if next_filled_row(edit reader) { copy reader.row } else { [] }
-  positions = columns.map(column => find_column(headings, column))
+  var positions = Map<Text, Size>(), blank_cells = Map<Text, Text>()
+  for column in columns {
+    positions[column] = find_column(headings, column)
+      else fail Mistake { row: none, message: "there's no column named {column}" }
+  }
+
+  for column in optional_columns {
+    if find_column(headings, column) is some(position) {
+      positions[column] = position
+    } else {
+      blank_cells[column] = ""
+    }
+  }
 
   while next_filled_row(edit reader) {
     var typed = reader.row.map(cell => unicode.trim(cell))
-    for at, position in positions {
-      if position < typed.size and means_blank(columns[at], typed[position]) {
-        typed[position] = ""
-      }
+    for column, position in positions {
+      if position < typed.size and means_blank(column, typed[position]) { typed[position] = "" }
     }
 
     if typed.all(cell => cell.is_empty()) { continue }
@@ -40,8 +52,8 @@ pub fn each_row(
       fail Mistake { row: reader.row_number, message }
     }
 
-    var cells = Map<Text, Text>()
-    for at, column in columns { cells[column] = typed[positions[at]] }
+    var cells = blank_cells
+    for column, position in positions { cells[column] = typed[position] }
     visit(Row { number: reader.row_number, cells })
   }
 }
@@ -60,14 +72,13 @@ fn next_filled_row(edit reader: csv.Reader) -> Bool {
   }
 }
 
-fn find_column(headings: [Text], column: Str) -> Size {
+fn find_column(headings: [Text], column: Str) -> Size? {
   names = headings.map(heading => heading.trim().lower_ascii())
   if names.count(name => name == column) > 1 {
     fail Mistake { row: none, message: "two columns are named {column}" }
   }
 
   names.find_where(name => name == column)
-    else fail Mistake { row: none, message: "there's no column named {column}" }
 }
 
 // Two stray quotes, such as ditto marks, make one cell of all the rows between them. A note may
