@@ -93,7 +93,7 @@ pub fn analyze(inputs: Inputs) -> Analysis {
   width = inputs.width else nests.usual_width(inputs.nests)
   verdicts = nests.screen(inputs.nests, width)
   tallies = habitats.tally(inputs.survey, nests.sightings(verdicts))
-  contests = Contests.hold(tallies, width, inputs.min_sightings)
+  contests = Contests.hold(tallies, inputs.survey.groups.size, width, inputs.min_sightings)
   densities = List.filled_by(tallies.size, at => {
     density.estimate(tallies[at], try width, try contests.for_habitat(at), inputs.rates[at])
   })
@@ -103,16 +103,26 @@ pub fn analyze(inputs: Inputs) -> Analysis {
   Analysis { width, verdicts, habitats: tallies, contests, densities, population, mismatches }
 }
 
-// Checks each habitat that has an estimate from the borrowed curve.
+// Checks each habitat that has an estimate from a borrowed curve, against that curve's nests.
 fn find_mismatches(
   tallies: [Habitat],
   contests: Contests,
   densities: [Density?],
 ) -> List<Mismatch?> {
   whole_survey = Sums.of(tallies.flat_map(habitat => habitat.distances))
+  by_group = List.filled_by(contests.by_group.size, group => {
+    Sums.of(habitats.group_distances(tallies, group))
+  })
+
   List.filled_by(tallies.size, at => {
-    if contests.own[at] is not none or densities[at] is none { return none }
-    borrowing.find_mismatch(Sums.of(tallies[at].distances), whole_survey)
+    if densities[at] is none { return none }
+    lender = match contests.samples[at] {
+      :own => return none
+      :group(group) => by_group[group]
+      :whole_survey => whole_survey
+    }
+
+    borrowing.find_mismatch(Sums.of(tallies[at].distances), lender)
   })
 }
 

@@ -1,8 +1,9 @@
-// Looks for a sign that the whole survey's curve doesn't suit a habitat that borrows it.
+// Looks for a sign that a group's or the whole survey's curve doesn't suit a habitat that borrows
+// it.
 import big { Integer }
 import ./nests { Metres }
 
-// Where a habitat's nests lie on average, next to the whole survey's.
+// Where a habitat's nests lie on average, next to all those that the curve was fitted to.
 pub type Mismatch = nearer | farther
 
 // Enough about some distances, in millimetres, to give their mean and standard deviation.
@@ -51,19 +52,19 @@ pub spec fn is_mismatch_of(mismatch: Mismatch?, own: [Metres], all: [Metres]) ->
 
 // It works in whole numbers, so that rounding can't make a gap where every distance is the same, or
 // tip one that's just at the limit.
-pub fn find_mismatch(habitat: Sums, survey: Sums) -> Mismatch? {
-  claim is_mismatch_of(result, habitat.distances, survey.distances)
+pub fn find_mismatch(habitat: Sums, sample: Sums) -> Mismatch? {
+  claim is_mismatch_of(result, habitat.distances, sample.distances)
 
   // Nothing is said about nests that nobody saw.
   claim if habitat.distances.is_empty() { result is none }
 
-  gap = Integer.from_i128(habitat.total * survey.count - survey.total * habitat.count)
-  spread = Integer.from_i128(survey.squares * survey.count - survey.total * survey.total)
-  prove gap.value() == gap_between(habitat.distances, survey.distances)
-  prove spread.value() == spread_of(survey.distances)
+  gap = Integer.from_i128(habitat.total * sample.count - sample.total * habitat.count)
+  spread = Integer.from_i128(sample.squares * sample.count - sample.total * sample.total)
+  prove gap.value() == gap_between(habitat.distances, sample.distances)
+  prove spread.value() == spread_of(sample.distances)
 
-  found = gap.mul(gap).mul_int(100 * 100).mul_int(survey.count - 1)
-  limit = spread.mul_int(196 * 196).mul_int(habitat.count).mul_int(survey.count - habitat.count)
+  found = gap.mul(gap).mul_int(100 * 100).mul_int(sample.count - 1)
+  limit = spread.mul_int(196 * 196).mul_int(habitat.count).mul_int(sample.count - habitat.count)
   if found.compare(limit) <= 0 { return none }
   if gap.compare(Integer.from_int(0)) < 0 { :nearer } else { :farther }
 }

@@ -9,12 +9,18 @@ pub data WalkedLine { key: NameKey, length: Km, nest_count: Int }
 
 pub data Habitat {
   name: Text,
+  group: Size? = none,  // A position in the survey's `groups`.
   surveyed: Km,
   lines: List<WalkedLine>,
   distances: List<Metres>,  // One for each nest that's counted.
 }
 
 pub fn Habitat.nest_count(self) -> Size { @distances.size }
+
+// The distances of the nests that are counted in all of a group's habitats.
+pub fn group_distances(habitats: [Habitat], group: Size) -> List<Metres> {
+  habitats.filter(habitat => habitat.group == group).flat_map(habitat => habitat.distances)
+}
 
 // Whether a habitat has just its own lines, each with its own name, length and count, even if
 // that's 0.
@@ -97,7 +103,7 @@ pub fn tally(survey: Survey, sightings: [Sighting]) -> List<Habitat> {
   all_seen: ProofOnly<List<Sighting>> = proof_only(sightings)
   by_line = distances_by_line(survey.lines.size, sightings)
   List.filled_by(survey.habitats.size, at => {
-    gather(survey.habitats[at], at, survey.lines, by_line, all_seen)
+    gather(survey.habitats[at], survey.group_of(at), at, survey.lines, by_line, all_seen)
   })
 }
 
@@ -128,6 +134,7 @@ fn distances_by_line(line_count: Size, sightings: [Sighting]) -> List<List<Metre
 
 fn gather(
   name: Str,
+  group: Size?,
   position: Int,
   lines: [Line],
   by_line: [List<Metres>],
@@ -149,7 +156,7 @@ fn gather(
   claim has_own_lines(result, position, lines, sightings)
   claim has_own_nests(result, position, lines, sightings)
 
-  var habitat = Habitat { name, surveyed: 0, lines: [], distances: [] }
+  var habitat = Habitat { name, group, surveyed: 0, lines: [], distances: [] }
   for at, line in lines {
     invariant habitat.lines.map(walked => walked.key)
       == range_list(0, at).filter(i => lines[i].habitat == position).map(i => lines[i].key)

@@ -1,5 +1,6 @@
 // These tests run the real main on a simulated machine.
 import server/scenarios { CommandResult, run_command, write_file }
+import ./grouped_surveys
 import ./resurveys
 
 const lines_csv = "line,habitat,length_km\nP1,Peat,1\nP2,Peat,1.5\nH1,Hill,2\nH2,Hill,1\n"
@@ -749,6 +750,103 @@ test "a ratio has no range with no nests or one line, and then nor has Overall" 
       Empty       0.00  0.00      -             -  unclear  -
       Single      1.31  0.15   0.11             -  unclear  -
       Overall     0.82  0.68   0.83             -  unclear  -
+      """)
+  })
+}
+
+fn with_groups(survey: Str, scene: fn()) {
+  with_tool(() => {
+    write_file("lines", grouped_surveys.lines_csv(survey))
+    write_file("nests", resurveys.nests_csv(survey))
+    write_file("rates", resurveys.rates_csv)
+    scene()
+  })
+}
+
+test "a sparse habitat borrows its group's curve, and isn't checked against the whole survey"
+    with scenarios {
+  with_groups(grouped_surveys.thick_hill, () => {
+    expect run_command("lines nests rates --width 25") == success("""
+      DENSITY PER KM²
+      Habitat  Nests  Orangutans     95% range  Largest uncertainty
+      Peat       516        2.02  1.27 to 3.21  nest decay time (37%)
+      Swamp      814        3.18  1.93 to 5.25  nest decay time (31%)
+      Hill       232        0.91  0.31 to 2.63  nest counts on the lines (79%)
+
+      NOTES
+      Hill: it has fewer than 60 nests, so it uses the visibility curve of the group Thick.
+
+      SURVEY
+      Nest records: 156 (156 counted, 0 excluded)
+      Strip: 25 m on each side of the line
+      Habitat  Lines  With no nests     km  Nests
+      Peat         4              0  4.000     73
+      Swamp        4              0  4.000     65
+      Hill         4              1  4.000     18
+
+      VISIBILITY CURVES
+      Fitted to    Nests  Curve          AIC  Support  Nests seen
+      Peat            73  half-normal   -6.0      44%         71%  chosen
+      Peat            73  hazard-rate   -3.9      15%         75%
+      Peat            73  cosine        -5.8      40%         68%
+      Swamp           65  half-normal  -53.6      71%         40%  chosen
+      Swamp           65  hazard-rate  -50.2      14%         45%
+      Swamp           65  cosine       -50.5      15%         50%
+      Group Thick     83  half-normal  -73.4      83%         39%  chosen
+      Group Thick     83  hazard-rate  -69.4      12%         44%
+      Group Thick     83  cosine       -68.0       6%         50%
+
+      EXCLUDED NESTS
+      None.
+
+      """)
+  })
+}
+
+test "a group's curve is on the survey's strip, and is checked against its borrower's nests"
+    with scenarios {
+  with_groups(grouped_surveys.farther_hill, () => {
+    more = "x1,H1,2,squirrel\nx2,S2,41,\n"
+    write_file("nests", resurveys.nests_csv(grouped_surveys.farther_hill) + more)
+    expect run_command("lines nests rates --min-sightings 20") == success("""
+      DENSITY PER KM²
+      Habitat  Nests  Orangutans     95% range  Largest uncertainty
+      Peat       314        1.23  0.70 to 2.16  nest counts on the lines (34%)
+      Swamp      512        2.00  1.12 to 3.59  nest counts on the lines (33%)
+      Hill       133        0.52  0.22 to 1.25  nest counts on the lines (71%)
+
+      NOTES
+      Hill: it has fewer than 20 nests, so it uses the visibility curve of the group Thick.
+      Hill: its nests are farther from the line than the rest, so its estimate and range may be too high.
+
+      SURVEY
+      Nest records: 90 (85 counted, 5 excluded)
+      Strip: 21.1 m on each side of the line
+      Habitat  Lines  With no nests     km  Nests
+      Peat         4              0  4.000     38
+      Swamp        4              0  4.000     36
+      Hill         4              0  4.000     11
+
+      VISIBILITY CURVES
+      Fitted to    Nests  Curve          AIC  Support  Nests seen
+      Peat            38  half-normal   -0.9      41%         75%
+      Peat            38  hazard-rate    1.2      15%         78%
+      Peat            38  cosine        -1.0      44%         72%  chosen
+      Swamp           36  half-normal  -26.0      53%         42%  chosen
+      Swamp           36  hazard-rate  -23.4      14%         47%
+      Swamp           36  cosine       -25.1      33%         50%
+      Group Thick     47  half-normal  -22.1      48%         49%  chosen
+      Group Thick     47  hazard-rate  -19.9      16%         51%
+      Group Thick     47  cosine       -21.5      36%         53%
+
+      EXCLUDED NESTS
+      Row  Nest  Reason
+       14  n13   outside the strip, at 22.4 m
+       22  n21   outside the strip, at 24.1 m
+       79  n78   outside the strip, at 22.8 m
+       90  x1    excluded by the team: squirrel
+       91  x2    outside the strip, at 41 m
+
       """)
   })
 }

@@ -8,7 +8,7 @@ import ./fitting { Family }
 import ./habitats { Habitat }
 import ./nests { Metres, Nest, Reason, Verdict }
 import ./uncertainty { Estimate, Range }
-import ./visibility { Contest, Contests }
+import ./visibility { Contest, Contests, Sample }
 
 pub fn write(inputs: Inputs, results: Analysis) -> Text {
   sections = [
@@ -16,7 +16,7 @@ pub fn write(inputs: Inputs, results: Analysis) -> Text {
     results.population.map(counted => population(results.habitats, counted)) else "",
     notes(inputs, results),
     effort(results.habitats, results.verdicts, results.width),
-    curves(results.habitats, results.contests),
+    curves(results.habitats, inputs.survey.groups, results.contests),
     exclusions(inputs.nests, results.verdicts),
   ]
   sections.filter(section => not section.is_empty()).join("\n")
@@ -83,8 +83,9 @@ fn range_cells(value: F64?, any_range: Range?, places: Int) -> [Text; 3] {
 fn notes(inputs: Inputs, results: Analysis) -> Text {
   var text = ""
   for at, habitat in results.habitats {
-    name = printf.replace_control_chars(habitat.name)
-    for note in habitat_notes(results, at, inputs.min_sightings) { text.add("{name}: {note}.\n") }
+    for note in habitat_notes(inputs, results, at) {
+      text.add(printf.replace_control_chars("{habitat.name}: {note}.") + "\n")
+    }
   }
 
   incomplete = results.verdicts.count(verdict => verdict is :excluded(:unknown_line | :no_distance))
@@ -96,7 +97,8 @@ fn notes(inputs: Inputs, results: Analysis) -> Text {
   if text.is_empty() { "" } else { "NOTES\n{text}" }
 }
 
-fn habitat_notes(results: Analysis, habitat: Int, minimum: Int) -> List<Text> {
+fn habitat_notes(inputs: Inputs, results: Analysis, habitat: Int) -> List<Text> {
+  minimum = inputs.min_sightings
   contest = results.contests.for_habitat(habitat) else return [
     "no estimate, since the whole survey has fewer than the {minimum} nests that a curve needs",
   ]
@@ -104,8 +106,8 @@ fn habitat_notes(results: Analysis, habitat: Int, minimum: Int) -> List<Text> {
     contest.winner() else return ["no estimate, since no curve can be fitted to the distances"]
 
   var found = List<Text>()
-  if results.contests.own[habitat] is none {
-    found.push("it has fewer than {minimum} nests, so it uses the whole survey's visibility curve")
+  if borrowed_curve(results.contests.samples[habitat], inputs.survey.groups) is some(curve) {
+    found.push("it has fewer than {minimum} nests, so it uses {curve}")
   }
 
   if results.mismatches[habitat] is some(mismatch) { found.push(warn_of(mismatch)) }
@@ -123,6 +125,14 @@ fn habitat_notes(results: Analysis, habitat: Int, minimum: Int) -> List<Text> {
   }
 
   found
+}
+
+fn borrowed_curve(sample: Sample, groups: [Text]) -> Text? {
+  match sample {
+    :own => none
+    :group(group) => "the visibility curve of the group {groups[group]}"
+    :whole_survey => "the whole survey's visibility curve"
+  }
 }
 
 fn warn_of(mismatch: Mismatch) -> Text {
@@ -153,10 +163,14 @@ fn effort(habitats: [Habitat], verdicts: [Verdict], width: Metres?) -> Text {
   text + unicode.format_table(rows, [:left, :right, :right, :right, :right])
 }
 
-fn curves(habitats: [Habitat], contests: Contests) -> Text {
+fn curves(habitats: [Habitat], groups: [Text], contests: Contests) -> Text {
   var rows: List<List<Text>> = [["Fitted to", "Nests", "Curve", "AIC", "Support", "Nests seen"]]
   for at, habitat in habitats {
     if contests.own[at] is some(contest) { rows.append(curve_rows(habitat.name, contest)) }
+  }
+
+  for at, name in groups {
+    if contests.by_group[at] is some(contest) { rows.append(curve_rows("Group {name}", contest)) }
   }
 
   if contests.pooled is some(contest) { rows.append(curve_rows("Whole survey", contest)) }

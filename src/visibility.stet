@@ -1,7 +1,7 @@
 // Has the curves compete, and decides which nests each habitat's curve comes from.
 import math
 import ./fitting { Family, Fit }
-import ./habitats { Habitat, all_distances }
+import ./habitats { Habitat, all_distances, group_distances }
 import ./libm { Libm }
 import ./nests { Metres }
 
@@ -33,12 +33,30 @@ pub spec fn is_contest_of(
   }
 }
 
-pub type Contests {
-  pub readonly own: List<Contest?>,  // One for each habitat.
-  pub readonly pooled: Contest?,     // Of the whole survey's nests, if some habitat needs it.
+// Whose nests a habitat's curves are fitted to. A group is a position in the survey's `groups`.
+pub type Sample = own | group(Size) | whole_survey
+
+// A group with too few nests is passed over, or a habitat that's alone in one would get its own
+// curve.
+fn choose_sample(habitat: Habitat, by_group: [List<Metres>], minimum: MinSightings) -> Sample {
+  if habitat.nest_count() >= minimum { return :own }
+  if habitat.group is some(group) and by_group[group].size >= minimum { return :group(group) }
+  :whole_survey
 }
 
-pub fn Contests.hold(habitats: [Habitat], width: Metres?, minimum: MinSightings) -> Contests {
+pub type Contests {
+  pub readonly samples: List<Sample>,     // One for each habitat.
+  pub readonly own: List<Contest?>,       // One for each habitat.
+  pub readonly by_group: List<Contest?>,  // One for each group, if some habitat needs it.
+  pub readonly pooled: Contest?,          // Of the whole survey's nests, if some habitat needs it.
+}
+
+pub fn Contests.hold(
+  habitats: [Habitat],
+  group_count: Size,
+  width: Metres?,
+  minimum: MinSightings,
+) -> Contests {
   claim result.own.size == habitats.size
 
   // A habitat has its own curve just when it has enough sightings.
@@ -68,15 +86,30 @@ pub fn Contests.hold(habitats: [Habitat], width: Metres?, minimum: MinSightings)
     everywhere.extend(habitat.distances)
   }
 
-  is_pool_needed = own.any(contest => contest is none)
+  in_groups = List.filled_by(group_count, group => group_distances(habitats, group))
+  samples = habitats.map(habitat => choose_sample(habitat, in_groups, minimum))
+  by_group = List.filled_by(group_count, group => {
+    if not samples.has(:group(group)) { return none }
+    compete_if_enough(in_groups[group], width, minimum)
+  })
+
+  is_pool_needed = samples.has(:whole_survey)
   Contests {
+    samples,
     own,
+    by_group,
     pooled: if is_pool_needed { compete_if_enough(everywhere, width, minimum) } else { none },
   }
 }
 
 // Returns none if the habitat and the whole survey both have too few sightings.
-pub fn Contests.for_habitat(self, position: Int) -> Contest? { @own[position] else @pooled }
+pub fn Contests.for_habitat(self, position: Int) -> Contest? {
+  match @samples[position] {
+    :own => @own[position]
+    :group(group) => @by_group[group]
+    :whole_survey => @pooled
+  }
+}
 
 fn compete_if_enough(distances: [Metres], width: Metres?, minimum: MinSightings) -> Contest? {
   claim is_contest_of(result, distances, width, minimum)

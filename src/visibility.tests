@@ -1,4 +1,5 @@
 import ./ideal
+import ./local_libm { LocalLibm }
 import ./nests
 
 fn habitat_with(nest_count: Size) -> Habitat {
@@ -8,7 +9,7 @@ fn habitat_with(nest_count: Size) -> Habitat {
 
 // For each habitat, how many nests its curve comes from.
 fn nests_behind_curves(nest_counts: [Size]) -> List<Size?> {
-  contests = Contests.hold(nest_counts.map(habitat_with), 30, 60)
+  contests = Contests.hold(nest_counts.map(habitat_with), 0, 30, 60)
   List.filled_by(nest_counts.size, at => contests.for_habitat(at)?.nest_count)
 }
 
@@ -23,7 +24,35 @@ test "pooling doesn't give a curve to a survey that's too small" {
 }
 
 test "nothing is pooled if every habitat has enough" {
-  expect Contests.hold([habitat_with(60), habitat_with(61)], 30, 60).pooled is none
+  expect Contests.hold([habitat_with(60), habitat_with(61)], 0, 30, 60).pooled is none
+}
+
+// Each habitat has a count of nests, and may be in one of two groups.
+fn contests_with_groups(habitats: [(Size, Size?)]) -> Contests {
+  Contests.hold(
+    habitats.map(((count, group)) => Habitat { ..habitat_with(count), group }),
+    2,
+    30,
+    60,
+  )
+}
+
+test "a group lends its curve only if it has enough nests between its habitats"
+    with Libm = LocalLibm {} {
+  contests = contests_with_groups([(59, 0), (1, 0), (58, 1), (1, 1), (5, none)])
+  expect contests.samples == [:group(0), :group(0), :whole_survey, :whole_survey, :whole_survey]
+  expect List.filled_by(5, at => contests.for_habitat(at)?.nest_count) == [60, 60, 124, 124, 124]
+}
+
+test "a habitat doesn't get its own curve by being alone in a group" with Libm = LocalLibm {} {
+  expect contests_with_groups([(59, 0), (70, none)]).for_habitat(0)?.nest_count == 129
+  expect contests_with_groups([(59, 0), (0, 0)]).for_habitat(0) is none
+}
+
+test "no curve is fitted to a group or a survey that nobody borrows from" with Libm = LocalLibm {} {
+  contests = contests_with_groups([(60, 0), (61, 1), (0, 1)])
+  expect contests.by_group.map(contest => contest?.nest_count) == [none, 61]
+  expect contests.pooled is none
 }
 
 test "the curve that the nests came from wins" {
@@ -38,6 +67,6 @@ test "the curves' support adds up to 1" {
 
 test "nests that are all on the line leave no winner" {
   habitat = Habitat { ..habitat_with(0), distances: List.filled(60, Metres(0)) }
-  [some(contest)] = Contests.hold([habitat], 0, 60).own else panic("there's no contest")
+  [some(contest)] = Contests.hold([habitat], 0, 0, 60).own else panic("there's no contest")
   expect contest.nest_count == 60 and contest.entries.is_empty()
 }

@@ -1,0 +1,38 @@
+// Surveys whose lines files have a column of groups, written as in resurveys.tests.
+import ./resurveys
+
+pub fn lines_csv(survey: Str) -> Text {
+  resurveys.lines_csv(survey).replace("length_km", "length_km,curve_group")
+}
+
+pub const thick_hill = """
+  P1,Peat,1, 19.6 9.1 12.1 6.3 1.1 4.0 0.6 22.5 2.6 15.2 23.8 21.8 5.8 4.8 23.1 4.5 5.6 1.3 0.8
+  P2,Peat,1, 7.7 12.7 10.2 2.3 10.5 16.0 9.3 5.3 7.4 2.8 1.8 13.8 18.6 14.1 15.6 8.5 11.1 20.7 3.3
+    16.8 17.2 8.8 10.8 11.4
+  P3,Peat,1, 14.5 18.1 5.0 1.6 9.6 3.5 12.4 24.6 7.1 11.8 0.1 13.4 20.1
+  P4,Peat,1, 9.9 6.9 6.1 14.8 21.2 0.4 7.9 3.0 6.6 13.1 17.7 16.4 19.1 3.8 8.2 2.1 4.3
+  S1,Swamp,1,Thick 2.9 8.3 1.9 0.5 12.5 7.1 3.1 0.8 3.4 0.7 0.4 6.2 1.6 18.0 4.3
+  S2,Swamp,1,Thick 5.4 4.8 1.5 4.1 6.8 3.6 1.8 10.0 7.8 2.4 7.5 5.6 15.3 16.4 6.0 3.8 13.7 10.8 9.4
+    8.5 5.8
+  S3,Swamp,1,Thick 12.0 8.8 11.2 3.2 10.4 6.4 2.3 20.8 13.1 8.0 0.1
+  S4,Swamp,1,Thick 6.6 4.5 11.6 0.2 14.4 1.0 2.1 9.7 3.9 7.3 5.0 4.6 9.1 5.2 1.2 2.6 1.3 2.7
+  H1,Hill,1,Thick 5.7 2.7 12.1 15.4 5.0 0.2
+  H2,Hill,1,Thick
+  H3,Hill,1,Thick 10.4 9.1 1.7 3.3 6.4 8.0 7.2 3.8
+  H4,Hill,1,Thick 0.7 4.4 1.2 2.2
+  """
+
+pub const farther_hill = """
+  P1,Peat,1, 10.4 1.0 4.8 0.6 21.1 16.2 2.2 3.9 7.4
+  P2,Peat,1, 14.0 17.9 8.9 22.4 9.4 12.7 9.9 4.3 17.0 7.9 18.8 24.1 6.1 12.1
+  P3,Peat,1, 8.4 5.6 5.2 0.2 6.5 1.4
+  P4,Peat,1, 2.7 11.5 11.0 14.7 13.3 15.4 3.1 7.0 1.8 19.9 3.5
+  S1,Swamp,1,Thick 14.2 6.2 0.6 10.0 5.2 8.3 6.6 4.6
+  S2,Swamp,1,Thick 12.7 2.6 2.9 4.9 1.3 0.4 2.4 11.6 17.2 9.4 5.9 3.4
+  S3,Swamp,1,Thick 7.8 0.1 8.8 0.9 1.6 7.4
+  S4,Swamp,1,Thick 3.1 5.5 4.0 3.7 7.0 10.7 1.8 4.3 1.1 2.1
+  H1,Hill,1,Thick 12.1 22.8 0.7
+  H2,Hill,1,Thick 14.2
+  H3,Hill,1,Thick 8.5 10.2 5.3 19.3 6.8
+  H4,Hill,1,Thick 2.2 16.5 3.7
+  """
