@@ -36,3 +36,87 @@ pub const farther_hill = """
   H3,Hill,1,Thick 8.5 10.2 5.3 19.3 6.8
   H4,Hill,1,Thick 2.2 16.5 3.7
   """
+
+pub const sparse_pair = """
+  P1,Peat,1, 11.3 1.1 5.2 0.7 21.8 17.2 2.4 4.2 8.1
+  P2,Peat,1, 15.0 18.8 9.6 23.0 10.1 13.6 10.7 4.7 18.0 8.6 19.7 24.3 6.6 13.0
+  P3,Peat,1, 9.1 6.1 5.6 0.2 7.1 1.5
+  P4,Peat,1, 2.9 12.4 11.8 15.7 14.3 16.4 3.3 7.6 2.0 20.7 3.8
+  H1,Hill,1, 5.8 8.4 14.0
+  H2,Hill,1,thick
+  H3,Hill,1, 7.0 4.7 2.9 0.4 3.8
+  H4,Hill,1,THICK 1.2 10.4 2.0
+  S1,Scrub,1, 7.5 16.4 0.4 12.5 4.5
+  S2,Scrub,1, 2.7 5.4
+  S3,Scrub,1,Thick 6.4 10.4 3.6 1.2 8.8 1.9
+  R1,Ridge,1, 6.3 9.3
+  R2,Ridge,1, 18.8 1.2 13.0
+  R3,Ridge,1, 3.7
+  """
+
+pub const two_groups = """
+  H1,Hill,1, 6.0 7.6 9.7
+  H2,Hill,1,
+  H3,Hill,1, 4.7 3.6 0.5 13.4
+  H4,Hill,1, 1.5 2.5
+  P1,Peat,1,Open 11.3 1.1 5.2 0.7 21.8 17.2 2.4 4.2 8.1
+  P2,Peat,1,Open 15.0 18.8 9.6 23.0 10.1 13.6 10.7 4.7 18.0 8.6 19.7 24.3 6.6 13.0
+  P3,Peat,1,Open 9.1 6.1 5.6 0.2 7.1 1.5
+  P4,Peat,1,Open 2.9 12.4 11.8 15.7 14.3 16.4 3.3 7.6 2.0 20.7 3.8
+  B1,Burnt,1,Open 8.1 11.8
+  B2,Burnt,1,Open 21.4 1.6 16.0
+  B3,Burnt,1,Open 4.8
+  S1,Swamp,1,Thick 13.2 15.1 4.7 4.2 11.9
+  S2,Swamp,1,Thick 0.6 2.1 18.5 9.2 5.6 3.8 7.8 7.2 0.2
+  S3,Swamp,1,Thick 3.0 10.9 2.5 5.1
+  S4,Swamp,1,Thick 10.0 6.1 6.7 1.4 3.4 1.0 8.5 1.7
+  E1,Empty,1,Thick
+  E2,Empty,1,Thick
+  E3,Empty,1,Thick
+  H5,Hill,1,Thick
+  """
+
+pub const unused_groups = """
+  P1,Peat,1,Open 11.3 1.1 5.2 0.7 21.8 17.2 2.4 4.2 8.1
+  P2,Peat,1,Open 15.0 18.8 9.6 23.0 10.1 13.6 10.7 4.7 18.0 8.6 19.7 24.3 6.6 13.0
+  P3,Peat,1,Open 9.1 6.1 5.6 0.2 7.1 1.5
+  P4,Peat,1,Open 2.9 12.4 11.8 15.7 14.3 16.4 3.3 7.6 2.0 20.7 3.8
+  S1,Swamp,1,Thick 13.2 15.1 4.7 4.2 11.9
+  S2,Swamp,1,Thick 0.6 2.1 18.5 9.2 5.6 3.8 7.8 7.2 0.2
+  S3,Swamp,1,Thick 3.0 10.9 2.5 5.1
+  S4,Swamp,1,Thick 10.0 6.1 6.7 1.4 3.4 1.0 8.5 1.7
+  R1,Ridge,1, 6.3 9.3
+  R2,Ridge,1, 18.8 1.2 13.0
+  R3,Ridge,1, 3.7
+  """
+
+pub const hill_now = """
+  P1,Peat,1, 11.3 1.1 5.2 0.7 21.8 17.2 2.4 4.2 8.1
+  P2,Peat,1, 15.0 18.8 9.6 23.0 10.1 13.6 10.7 4.7 18.0 8.6 19.7 24.3 6.6 13.0
+  P3,Peat,1, 9.1 6.1 5.6 0.2 7.1 1.5
+  P4,Peat,1, 2.9 12.4 11.8 15.7 14.3 16.4 3.3 7.6 2.0 20.7 3.8
+  S1,Swamp,1,Thick 13.2 15.1 4.7 4.2 11.9
+  S2,Swamp,1,Thick 0.6 2.1 18.5 9.2 5.6 3.8 7.8 7.2 0.2
+  S3,Swamp,1,Thick 3.0 10.9 2.5 5.1
+  S4,Swamp,1,Thick 10.0 6.1 6.7 1.4 3.4 1.0 8.5 1.7
+  H1,Hill,1,Thick 10.7
+  H2,Hill,1,Thick
+  H3,Hill,1,Thick 1.1 6.2
+  H4,Hill,1,Thick 3.4
+  """
+
+// This one has no column of groups.
+pub const hill_earlier = """
+  P1,Peat,1 16.3 1.0 4.7 0.6 21.6 12.4 2.2 3.9 7.4 22.8
+  P2,Peat,1 11.3 8.8 20.5 9.3 17.0 10.3 4.3 1.4 7.8 19.5 24.2 6.0 9.8
+  P3,Peat,1 13.6 8.3 15.5 5.2 11.9 17.8 0.2
+  P4,Peat,1 6.5 2.6 5.6 10.8 14.2 13.0 14.9 3.1 6.9 1.8 18.6 3.5
+  S1,Swamp,1 12.5 17.0 4.8 4.4 11.5 0.6
+  S2,Swamp,1 2.2 20.4 9.2 5.8 3.9 7.9 7.4 0.2 3.1
+  S3,Swamp,1 10.7 2.6 5.3
+  S4,Swamp,1 9.9 6.3 6.8 1.4 3.5 1.0 13.6 15.1 8.5 1.8
+  H1,Hill,1 6.8 3.0 14.0 17.6 5.4 0.3
+  H2,Hill,1 12.0 0.8
+  H3,Hill,1 10.6 3.5 6.1 8.5 9.4 7.6 4.1
+  H4,Hill,1 1.9 4.7 1.3 2.4
+  """

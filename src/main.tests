@@ -850,3 +850,227 @@ test "a group's curve is on the survey's strip, and is checked against its borro
       """)
   })
 }
+
+test "sparse habitats can make a curve between them, and the whole survey's comes last"
+    with scenarios {
+  with_groups(grouped_surveys.sparse_pair, () => {
+    write_file(
+      "lines",
+      grouped_surveys.lines_csv(grouped_surveys.sparse_pair).replace("thick", " thick "),
+    )
+    expect run_command("lines nests rates {small}") == success("""
+      DENSITY PER KM²
+      Habitat  Nests  Orangutans     95% range  Largest uncertainty
+      Peat       283        1.10  0.63 to 1.94  nest counts on the lines (37%)
+      Hill       149        0.58  0.20 to 1.66  nest counts on the lines (63%)
+      Scrub      235        0.92  0.38 to 2.21  nest counts on the lines (48%)
+      Ridge       70        0.27  0.07 to 1.10  nest counts on the lines (83%)
+
+      NOTES
+      Hill: it has fewer than 20 nests, so it uses the visibility curve of the group thick.
+      Scrub: it has fewer than 20 nests, so it uses the visibility curve of the group thick.
+      Ridge: it has fewer than 20 nests, so it uses the whole survey's visibility curve.
+
+      SURVEY
+      Nest records: 70 (70 counted, 0 excluded)
+      Strip: 25 m on each side of the line
+      Habitat  Lines  With no nests     km  Nests
+      Peat         4              0  4.000     40
+      Hill         4              1  4.000     11
+      Scrub        3              0  3.000     13
+      Ridge        3              0  3.000      6
+
+      VISIBILITY CURVES
+      Fitted to     Nests  Curve          AIC  Support  Nests seen
+      Peat             40  half-normal   -2.4      43%         71%  chosen
+      Peat             40  hazard-rate   -0.3      15%         75%
+      Peat             40  cosine        -2.3      41%         68%
+      Group thick      24  half-normal  -22.1      64%         37%  chosen
+      Group thick      24  hazard-rate  -19.1      15%         44%
+      Group thick      24  cosine       -19.9      21%         50%
+      Whole survey     70  half-normal  -19.4      42%         57%  chosen
+      Whole survey     70  hazard-rate  -17.4      15%         58%
+      Whole survey     70  cosine       -19.4      42%         57%
+
+      EXCLUDED NESTS
+      None.
+
+      """)
+  })
+}
+
+test "groups are listed in the order that they're first named" with scenarios {
+  with_groups(grouped_surveys.two_groups, () => {
+    expect run_command("lines nests rates {small}") == success("""
+      DENSITY PER KM²
+      Habitat  Nests  Orangutans     95% range  Largest uncertainty
+      Hill        94        0.37  0.12 to 1.15  nest counts on the lines (75%)
+      Peat       283        1.10  0.63 to 1.94  nest counts on the lines (37%)
+      Burnt       56        0.22  0.06 to 0.84  nest counts on the lines (79%)
+      Swamp      328        1.28  0.66 to 2.50  nest counts on the lines (35%)
+      Empty        0        0.00  0.00 to 0.41  nest counts on the lines (100%)
+
+      NOTES
+      Hill: it has fewer than 20 nests, so it uses the visibility curve of the group Thick.
+      Burnt: it has fewer than 20 nests, so it uses the visibility curve of the group Open.
+      Empty: it has fewer than 20 nests, so it uses the visibility curve of the group Thick.
+
+      SURVEY
+      Nest records: 81 (81 counted, 0 excluded)
+      Strip: 25 m on each side of the line
+      Habitat  Lines  With no nests     km  Nests
+      Hill         5              2  5.000      9
+      Peat         4              0  4.000     40
+      Burnt        3              0  3.000      6
+      Swamp        4              0  4.000     26
+      Empty        3              3  3.000      0
+
+      VISIBILITY CURVES
+      Fitted to    Nests  Curve          AIC  Support  Nests seen
+      Peat            40  half-normal   -2.4      43%         71%  chosen
+      Peat            40  hazard-rate   -0.3      15%         75%
+      Peat            40  cosine        -2.3      41%         68%
+      Swamp           26  half-normal  -20.5      55%         40%  chosen
+      Swamp           26  hazard-rate  -17.8      14%         46%
+      Swamp           26  cosine       -19.4      31%         50%
+      Group Open      46  half-normal   -2.8      44%         71%  chosen
+      Group Open      46  hazard-rate   -0.8      16%         75%
+      Group Open      46  cosine        -2.7      40%         69%
+      Group Thick     35  half-normal  -30.7      66%         38%  chosen
+      Group Thick     35  hazard-rate  -27.6      14%         44%
+      Group Thick     35  cosine       -28.3      20%         50%
+
+      EXCLUDED NESTS
+      None.
+
+      """)
+  })
+}
+
+test "a group that nobody borrows from isn't listed" with scenarios {
+  with_groups(grouped_surveys.unused_groups, () => {
+    expect run_command("lines nests rates {small}") == success("""
+      DENSITY PER KM²
+      Habitat  Nests  Orangutans     95% range  Largest uncertainty
+      Peat       283        1.10  0.63 to 1.94  nest counts on the lines (37%)
+      Swamp      328        1.28  0.66 to 2.50  nest counts on the lines (35%)
+      Ridge       70        0.27  0.07 to 1.09  nest counts on the lines (83%)
+
+      NOTES
+      Ridge: it has fewer than 20 nests, so it uses the whole survey's visibility curve.
+
+      SURVEY
+      Nest records: 72 (72 counted, 0 excluded)
+      Strip: 25 m on each side of the line
+      Habitat  Lines  With no nests     km  Nests
+      Peat         4              0  4.000     40
+      Swamp        4              0  4.000     26
+      Ridge        3              0  3.000      6
+
+      VISIBILITY CURVES
+      Fitted to     Nests  Curve          AIC  Support  Nests seen
+      Peat             40  half-normal   -2.4      43%         71%  chosen
+      Peat             40  hazard-rate   -0.3      15%         75%
+      Peat             40  cosine        -2.3      41%         68%
+      Swamp            26  half-normal  -20.5      55%         40%  chosen
+      Swamp            26  hazard-rate  -17.8      14%         46%
+      Swamp            26  cosine       -19.4      31%         50%
+      Whole survey     72  half-normal  -19.4      43%         57%  chosen
+      Whole survey     72  hazard-rate  -17.3      15%         58%
+      Whole survey     72  cosine       -19.4      42%         58%
+
+      EXCLUDED NESTS
+      None.
+
+      """)
+  })
+}
+
+test "each survey of a comparison has its own groups" with scenarios {
+  with_groups(grouped_surveys.hill_now, () => {
+    write_file("old-lines", resurveys.lines_csv(grouped_surveys.hill_earlier))
+    write_file("old-nests", resurveys.nests_csv(grouped_surveys.hill_earlier))
+    expect run_command("{both_surveys} {small}") == success("""
+      CHANGE IN ORANGUTANS PER KM²
+      Habitat  Earlier   Now  Ratio     95% range  Trend    Largest uncertainty
+      Peat        1.21  1.10   0.91  0.47 to 1.77  unclear  nest counts on the lines (53%)
+      Swamp       1.23  1.28   1.04  0.46 to 2.36  unclear  nest counts on the lines (49%)
+      Hill        0.69  0.20   0.29  0.06 to 1.33  unclear  nest counts on the lines (85%)
+
+      DENSITY PER KM²
+      Habitat  Nests  Orangutans     95% range  Largest uncertainty
+      Peat       283        1.10  0.63 to 1.94  nest counts on the lines (37%)
+      Swamp      328        1.28  0.66 to 2.50  nest counts on the lines (35%)
+      Hill        52        0.20  0.05 to 0.79  nest counts on the lines (78%)
+
+      NOTES
+      Hill: it has fewer than 20 nests, so it uses the visibility curve of the group Thick.
+
+      SURVEY
+      Nest records: 70 (70 counted, 0 excluded)
+      Strip: 25 m on each side of the line
+      Habitat  Lines  With no nests     km  Nests
+      Peat         4              0  4.000     40
+      Swamp        4              0  4.000     26
+      Hill         4              1  4.000      4
+
+      VISIBILITY CURVES
+      Fitted to    Nests  Curve          AIC  Support  Nests seen
+      Peat            40  half-normal   -2.4      43%         71%  chosen
+      Peat            40  hazard-rate   -0.3      15%         75%
+      Peat            40  cosine        -2.3      41%         68%
+      Swamp           26  half-normal  -20.5      55%         40%  chosen
+      Swamp           26  hazard-rate  -17.8      14%         46%
+      Swamp           26  cosine       -19.4      31%         50%
+      Group Thick     30  half-normal  -25.3      60%         39%  chosen
+      Group Thick     30  hazard-rate  -22.4      14%         45%
+      Group Thick     30  cosine       -23.5      25%         50%
+
+      EXCLUDED NESTS
+      None.
+
+      EARLIER SURVEY
+
+      DENSITY PER KM²
+      Habitat  Nests  Orangutans     95% range  Largest uncertainty
+      Peat       309        1.21  0.71 to 2.06  nest counts on the lines (34%)
+      Swamp      314        1.23  0.62 to 2.44  nest counts on the lines (48%)
+      Hill       176        0.69  0.35 to 1.35  nest counts on the lines (63%)
+
+      NOTES
+      Hill: it has fewer than 20 nests, so it uses the whole survey's visibility curve.
+
+      SURVEY
+      Nest records: 89 (89 counted, 0 excluded)
+      Strip: 25 m on each side of the line
+      Habitat  Lines  With no nests     km  Nests
+      Peat         4              0  4.000     42
+      Swamp        4              0  4.000     28
+      Hill         4              0  4.000     19
+
+      VISIBILITY CURVES
+      Fitted to     Nests  Curve          AIC  Support  Nests seen
+      Peat             42  half-normal   -3.8      44%         68%  chosen
+      Peat             42  hazard-rate   -1.7      15%         72%
+      Peat             42  cosine        -3.7      41%         66%
+      Swamp            28  half-normal  -16.5      44%         45%  chosen
+      Swamp            28  hazard-rate  -14.0      13%         50%
+      Swamp            28  cosine       -16.4      43%         50%
+      Whole survey     89  half-normal  -31.4      45%         54%  chosen
+      Whole survey     89  hazard-rate  -29.0      14%         56%
+      Whole survey     89  cosine       -31.2      41%         55%
+
+      EXCLUDED NESTS
+      None.
+
+      """)
+  })
+}
+
+test "a habitat in two groups stops the run at the first row that disagrees" with scenarios {
+  hill = "H1,Hill,1,Thick 6.0 H2,Hill,1, H3,Hill,1,Open 4.7 H4,Hill,1,Open 1.5"
+  with_groups("{grouped_surveys.unused_groups.cut_text("R1").0} {hill}", () => {
+    expect run_command("lines nests rates {small}")
+      == refusal("lines, row 12: Hill can't be in both the groups Thick and Open")
+  })
+}
