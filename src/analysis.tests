@@ -127,3 +127,60 @@ test "the total depends on each habitat's rates, and not on how the file is laid
 
   expect total_with_decay(spelled_out) == total_with_decay(with_exceptions)
 }
+
+type Group = thick | open
+type NestCount = Int where 0 <= it <= 26
+type Reach = Int where 1 <= it <= 3
+
+// A habitat with two lines. The greater its reach, the farther its nests are from them.
+data Drawn { nest_count: NestCount, reach: Reach, group: Group? }
+
+// A habitat is named for its position, and left out if it's none.
+fn analyze_drawn(drawn: [Drawn?], width: Metres?) -> Analysis {
+  var lines_csv = "line,habitat,length_km,curve_group\n"
+  var nests_csv = "nest,line,distance_m,exclude\n"
+  for at, any_habitat in drawn {
+    habitat = any_habitat else continue
+    lines_csv.add("{at}-0,{at},1,\n{at}-1,{at},2,{habitat.group?.name else ""}\n")
+    for nest in 0..habitat.nest_count {
+      distance = habitat.reach * min((nest + at) * 7 % 25, nest * 11 % 23)
+      nests_csv.add("{at}-{nest},{at}-{nest % 2},{distance},\n")
+    }
+  }
+
+  walked = Survey.parse(lines_csv)
+  analyze(Inputs {
+    survey: walked,
+    nests: nests.parse(nests_csv, walked),
+    rates: rates.parse(rates_csv, walked),
+    width,
+    min_sightings: 20,
+  })
+}
+
+fn Analysis.found_in(self, name: Str) -> (Density?, Mismatch?) {
+  at = @habitats.find_where(habitat => habitat.name == name) else panic("there's no such habitat")
+  (@densities[at], @mismatches[at])
+}
+
+test "a group is a survey of its own to those that borrow from it, and nothing to the rest" (
+  drawn: [Drawn; 5],
+) with Libm = LocalLibm {} {
+  grouped = analyze_drawn(drawn.map(habitat => some(habitat)), none)
+  ungrouped = analyze_drawn(drawn.map(habitat => some(Drawn { ..habitat, group: none })), none)
+  expect grouped.width == ungrouped.width and grouped.verdicts == ungrouped.verdicts
+
+  for at, habitat in drawn {
+    var expected = ungrouped.found_in("{at}")
+    if habitat.group is not none and ungrouped.habitats[at].nest_count() < 20 {
+      members = drawn.map(other => {
+        if other.group == habitat.group { some(Drawn { ..other, group: none }) } else { none }
+      })
+
+      alone = analyze_drawn(members, ungrouped.width)
+      if nests.sightings(alone.verdicts).size >= 20 { expected = alone.found_in("{at}") }
+    }
+
+    expect grouped.found_in("{at}") == expected
+  }
+}

@@ -1074,3 +1074,45 @@ test "a habitat in two groups stops the run at the first row that disagrees" wit
       == refusal("lines, row 12: Hill can't be in both the groups Thick and Open")
   })
 }
+
+// The small survey's peat, in no group, and then these lines and nests.
+fn beside_peat(more: Str) -> Text {
+  "P1,Peat,1, {small_survey_distances.map(distance => "{distance}").join(" ")} {more}"
+}
+
+test "a group with too few nests changes nothing, and nor does a blank column" with scenarios {
+  survey = beside_peat("H1,Hill,1,Thick 0.5 1.4 2.6 3.9 0.1 0.8 S1,Scrub,1,Thick 2.2")
+  with_groups(survey, () => {
+    grouped = run_command("lines nests rates {small}")
+    expect notes_in(grouped.stdout)
+      .has("Hill: it has fewer than 20 nests, so it uses the whole survey's visibility curve.")
+
+    write_file("lines", grouped_surveys.lines_csv(survey.replace("Thick", "")))
+    expect run_command("lines nests rates {small}") == grouped
+    write_file("lines", resurveys.lines_csv(survey.replace(",Thick", "").replace(", ", " ")))
+    expect run_command("lines nests rates {small}") == grouped
+  })
+}
+
+test "a group whose nests determine no curve gives no estimate" with scenarios {
+  zeros = "0 ".repeat(10)
+  with_groups(beside_peat("H1,Hill,1,Thick {zeros} S1,Scrub,1,Thick {zeros}"), () => {
+    ran = run_command("lines nests rates {small}")
+    expect ran.exit_code == 1
+    expect notes_in(ran.stdout)
+      .has("Hill: no estimate, since no curve can be fitted to the distances.")
+    expect ran.stdout.contains("Group Thick") and not ran.stdout.contains("Whole survey")
+  })
+}
+
+test "a group's name can't break a note in two" with scenarios {
+  with_groups(beside_peat("H1,Hill,1,"), () => {
+    group = "\"Very\nthick\""
+    write_file(
+      "lines",
+      "line,habitat,length_km,curve_group\nP1,Peat,1,{group}\nH1,Hill,1,{group}\n",
+    )
+    expect run_command("lines nests rates {small}").stdout
+      .contains("the group Very\u{fffd}thick.\n")
+  })
+}
