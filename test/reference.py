@@ -84,7 +84,7 @@ def student_95(degrees):
     return grid_search(nearness, [(1, 5)])[0]
 
 
-def expect_row(section, start, expected):
+def expect_row(report, section, start, expected):
     """Checks that a row's first numbers are these, to as many places as it shows."""
     text = report.split(section)[1].split("\n\n")[0]
     row = re.search(rf"^{start}(.*)", text, re.MULTILINE)[1]
@@ -94,65 +94,95 @@ def expect_row(section, start, expected):
         assert number == f"{value:.{places}f}", f"{section}, {start}: {row} isn't {expected}"
 
 
-report = subprocess.check_output(
-    [os.environ["PROGRAM"], "lines.csv", "nests.csv", "rates.csv", "--areas", "areas.csv"],
-    cwd=EXAMPLE, encoding="utf-8")
-
 usable = {row["nest"]: (row["line"], float(row["distance_m"])) for row in read("nests.csv")
           if row["distance_m"] and row["exclude"].strip().lower() in KEEPS_A_NEST}
 width = sorted((x for _, x in usable.values()), reverse=True)[len(usable) // 20]
 seen = [(line, x) for line, x in usable.values() if x <= width]
-total, sum_of_lows, below, above, alone = 0, 0, {}, {}, {}
 
-for area in read("areas.csv"):
-    habitat = area["habitat"]
-    lengths = {row["line"]: float(row["length_km"])
-               for row in read("lines.csv") if row["habitat"] == habitat}
-    own = [x for line, x in seen if line in lengths]
-    source, sample = (habitat, own) if len(own) >= 60 else ("Whole survey", [x for _, x in seen])
 
-    fits = fit_all(sample, width)
-    best = min(fits, key=lambda f: f.aic)
-    support = {f: exp(-f.aic / 2) / sum(exp(-g.aic / 2) for g in fits) for f in fits}
-    for f in fits:
-        expect_row("VISIBILITY", f"{source} +{len(sample)} +{f.name}",
-                   [f.aic, 100 * support[f], 100 * f.effective_width / width])
+def sample_for(habitat, groups):
+    """Returns what the habitat's curves are fitted to, by name, and those nests' distances."""
+    habitat_of = {row["line"]: row["habitat"] for row in read("lines.csv")}
+    choices = [(habitat, [x for line, x in seen if habitat_of[line] == habitat])]
+    if group := groups.get(habitat):
+        choices.append((f"Group {group}",
+                        [x for line, x in seen if groups.get(habitat_of[line]) == group]))
+    choices.append(("Whole survey", [x for _, x in seen]))
+    return next((source, sample) for source, sample in choices if len(sample) >= 60)
 
-    k, km = len(lengths), sum(lengths.values())
-    per_km = len(own) / km
-    counts = {line: sum(on == line for on, _ in seen) for line in lengths}
-    scatter = sum(l * l * (counts[line] / l - per_km) ** 2 for line, l in lengths.items())
-    disagreement = sum(support[f] * (f.effective_width - best.effective_width) ** 2 for f in fits)
-    errors = [Error(habitat, sqrt(k / km ** 2 / (k - 1) * scatter) / per_km, k - 1),
-              Error("fit", best.cv, best.degrees),
-              Error("choice", sqrt(disagreement) / best.effective_width, inf)]
-    errors[0] = errors[0]._replace(cv=max(errors[0].cv, 1 / sqrt(len(own))))
 
-    nests = density = per_km / (2 * best.effective_width / 1000)
-    general_first = sorted(read("rates.csv"), key=lambda row: row["habitat"])
-    for row in {r["rate"]: r for r in general_first if r["habitat"] in ("", habitat)}.values():
-        estimate, se = float(row["estimate"]), float(row["se"])
-        density /= estimate
-        errors.append(Error((row["rate"], estimate, se), se / estimate, inf))
+def run(groups):
+    lines = EXAMPLE / "lines.csv"
+    if groups:
+        lines = Path("lines.csv")
+        lines.write_text("line,habitat,length_km,curve_group\n" + "".join(
+            f"{row['line']},{row['habitat']},{row['length_km']},{groups.get(row['habitat'], '')}\n"
+            for row in read("lines.csv")))
+    return subprocess.check_output(
+        [os.environ["PROGRAM"], lines, EXAMPLE / "nests.csv", EXAMPLE / "rates.csv",
+         "--areas", EXAMPLE / "areas.csv"], encoding="utf-8")
 
-    cv = sqrt(sum(e.cv ** 2 for e in errors))
-    t = student_95(cv ** 4 / sum(e.cv ** 4 / e.degrees for e in errors))
-    ratio = exp(t * sqrt(log(1 + cv ** 2)))
-    expect_row("DENSITY", habitat, [nests, density, density / ratio, density * ratio,
-                                    100 * max(e.cv for e in errors) ** 2 / cv ** 2])
 
-    count = density * float(area["area_km2"])
-    expect_row("POPULATION", habitat, [count, count / ratio, count * ratio])
-    total += count
-    sum_of_lows += count / ratio
-    for e in errors:
-        below[e.origin] = below.get(e.origin, 0) + e.cv / cv * (count - count / ratio)
-        above[e.origin] = above.get(e.origin, 0) + e.cv / cv * (count * ratio - count)
-        if e.origin != habitat:
-            t = student_95(e.degrees) if e.degrees < inf else NormalDist().inv_cdf(0.975)
-            lowest = count / exp(t * sqrt(log(1 + e.cv ** 2)))
-            alone[e.origin] = alone.get(e.origin, 0) + count - lowest
+def check(groups):
+    """Takes the group of each habitat that has one."""
+    report = run(groups)
+    total, sum_of_lows, below, above, alone = 0, 0, {}, {}, {}
 
-low = total - sqrt(sum(max(x, alone.get(origin, 0)) ** 2 for origin, x in below.items()))
-expect_row("POPULATION", "Total", [total, max(low, sum_of_lows),
-                                   total + sqrt(sum(x * x for x in above.values()))])
+    for area in read("areas.csv"):
+        habitat = area["habitat"]
+        lengths = {row["line"]: float(row["length_km"])
+                   for row in read("lines.csv") if row["habitat"] == habitat}
+        own = [x for line, x in seen if line in lengths]
+        source, sample = sample_for(habitat, groups)
+
+        fits = fit_all(sample, width)
+        best = min(fits, key=lambda f: f.aic)
+        support = {f: exp(-f.aic / 2) / sum(exp(-g.aic / 2) for g in fits) for f in fits}
+        for f in fits:
+            expect_row(report, "VISIBILITY", f"{source} +{len(sample)} +{f.name}",
+                       [f.aic, 100 * support[f], 100 * f.effective_width / width])
+
+        k, km = len(lengths), sum(lengths.values())
+        per_km = len(own) / km
+        counts = {line: sum(on == line for on, _ in seen) for line in lengths}
+        scatter = sum(l * l * (counts[line] / l - per_km) ** 2 for line, l in lengths.items())
+        disagreement = sum(support[f] * (f.effective_width - best.effective_width) ** 2
+                           for f in fits)
+        errors = [Error(habitat, sqrt(k / km ** 2 / (k - 1) * scatter) / per_km, k - 1),
+                  Error("fit", best.cv, best.degrees),
+                  Error("choice", sqrt(disagreement) / best.effective_width, inf)]
+        errors[0] = errors[0]._replace(cv=max(errors[0].cv, 1 / sqrt(len(own))))
+
+        nests = density = per_km / (2 * best.effective_width / 1000)
+        general_first = sorted(read("rates.csv"), key=lambda row: row["habitat"])
+        for row in {r["rate"]: r for r in general_first if r["habitat"] in ("", habitat)}.values():
+            estimate, se = float(row["estimate"]), float(row["se"])
+            density /= estimate
+            errors.append(Error((row["rate"], estimate, se), se / estimate, inf))
+
+        cv = sqrt(sum(e.cv ** 2 for e in errors))
+        t = student_95(cv ** 4 / sum(e.cv ** 4 / e.degrees for e in errors))
+        ratio = exp(t * sqrt(log(1 + cv ** 2)))
+        expect_row(report, "DENSITY", habitat, [nests, density, density / ratio, density * ratio,
+                                                100 * max(e.cv for e in errors) ** 2 / cv ** 2])
+
+        count = density * float(area["area_km2"])
+        expect_row(report, "POPULATION", habitat, [count, count / ratio, count * ratio])
+        total += count
+        sum_of_lows += count / ratio
+        for e in errors:
+            below[e.origin] = below.get(e.origin, 0) + e.cv / cv * (count - count / ratio)
+            above[e.origin] = above.get(e.origin, 0) + e.cv / cv * (count * ratio - count)
+            if e.origin != habitat:
+                t = student_95(e.degrees) if e.degrees < inf else NormalDist().inv_cdf(0.975)
+                lowest = count / exp(t * sqrt(log(1 + e.cv ** 2)))
+                alone[e.origin] = alone.get(e.origin, 0) + count - lowest
+
+    low = total - sqrt(sum(max(x, alone.get(origin, 0)) ** 2 for origin, x in below.items()))
+    expect_row(report, "POPULATION", "Total", [total, max(low, sum_of_lows),
+                                               total + sqrt(sum(x * x for x in above.values()))])
+
+
+check({})
+check({"Lowland": "Dry", "Logged hill": "Dry"})
+check({"Peat swamp": "Wet", "Logged hill": "Too small"})
