@@ -7,7 +7,7 @@ import ./nests { Metres, Nest, Verdict }
 import ./rates { Rates }
 import ./survey { Survey }
 import ./uncertainty { Estimate }
-import ./visibility { Contests, MinSightings, is_contest_of }
+import ./visibility { Contests, MinSightings, distances_of, is_contest_of, is_sample_for }
 
 pub data Inputs {
   survey: Survey,
@@ -47,18 +47,34 @@ pub fn analyze(inputs: Inputs) -> Analysis {
   claim result.habitats.size == inputs.survey.habitats.size
   claim every at, habitat in result.habitats {
     habitat.name == inputs.survey.habitats[at]
+      and habitat.group == inputs.survey.group_of(at)
       and has_own_lines(habitat, at, lines, counted)
       and has_own_nests(habitat, at, lines, counted)
   }
 
   // A habitat with enough sightings uses curves that were fitted to its own nests. One with too few
-  // uses those fitted to every counted nest, or has none if even those are too few.
+  // uses its group's, if those are enough, and otherwise those fitted to every counted nest. It has
+  // none if even those are too few.
+  spec samples = result.contests.samples
   claim has_every_nest(all_distances(result.habitats), counted)
   claim result.contests.own.size == result.habitats.size
   claim every at, habitat in result.habitats {
-    is_sparse = habitat.nest_count() < inputs.min_sightings
-    sample = if is_sparse { all_distances(result.habitats) } else { habitat.distances }
-    is_contest_of(result.contests.for_habitat(at), sample, result.width, inputs.min_sightings)
+    sample = distances_of(samples[at], habitat, result.habitats)
+    is_sample_for(samples[at], habitat, result.habitats, inputs.min_sightings)
+      and is_contest_of(result.contests.for_habitat(at), sample, result.width, inputs.min_sightings)
+  }
+
+  // However it's grouped, a habitat with too few nests never has a curve from those alone.
+  claim every at, habitat in result.habitats {
+    if habitat.nest_count() < inputs.min_sightings
+        and result.contests.for_habitat(at) is some(contest) {
+      contest.nest_count > habitat.nest_count()
+    }
+  }
+
+  // Nor does a small group leave a habitat with nothing to borrow, if the whole survey has enough.
+  claim if all_distances(result.habitats).size >= inputs.min_sightings {
+    every at in 0..result.habitats.size { result.contests.for_habitat(at) is not none }
   }
 
   claim before fitting.fit(_, distances) { distances.size >= inputs.min_sightings }
@@ -80,11 +96,12 @@ pub fn analyze(inputs: Inputs) -> Analysis {
       result.population is some(found) and is_population_of(found, result.densities, areas)
   }
 
-  // Just the habitats that have an estimate from the borrowed curve are checked, on counted nests.
+  // Just the habitats that have an estimate from a borrowed curve are checked, against its nests.
   claim result.mismatches.size == result.habitats.size
   claim every at, habitat in result.habitats {
     if habitat.nest_count() < inputs.min_sightings and result.densities[at] is not none {
-      is_mismatch_of(result.mismatches[at], habitat.distances, all_distances(result.habitats))
+      sample = distances_of(samples[at], habitat, result.habitats)
+      is_mismatch_of(result.mismatches[at], habitat.distances, sample)
     } else {
       result.mismatches[at] is none
     }

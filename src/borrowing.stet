@@ -1,5 +1,4 @@
-// Looks for a sign that a group's or the whole survey's curve doesn't suit a habitat that borrows
-// it.
+// Looks for a sign that a curve doesn't suit a habitat that borrows it.
 import big { Integer }
 import ./nests { Metres }
 

@@ -19,6 +19,8 @@ pub fn Habitat.nest_count(self) -> Size { @distances.size }
 
 // The distances of the nests that are counted in all of a group's habitats.
 pub fn group_distances(habitats: [Habitat], group: Size) -> List<Metres> {
+  claim result == distances_in_group(habitats, group)
+
   habitats.filter(habitat => habitat.group == group).flat_map(habitat => habitat.distances)
 }
 
@@ -61,6 +63,10 @@ pub spec fn all_distances(habitats: [Habitat]) -> [Metres] {
   habitats.flat_map(habitat => habitat.distances)
 }
 
+pub spec fn distances_in_group(habitats: [Habitat], group: Int) -> [Metres] {
+  all_distances(habitats.filter(habitat => habitat.group is some(own) and own == group))
+}
+
 // How many nests were seen at one distance from one habitat's lines.
 spec fn count_in(habitat: Int, distance: Metres, lines: [Line], sightings: [Sighting]) -> Int {
   sightings.count(seen => {
@@ -91,6 +97,7 @@ pub fn tally(survey: Survey, sightings: [Sighting]) -> List<Habitat> {
 
   claim every at, habitat in result {
     habitat.name == survey.habitats[at]
+      and habitat.group == survey.group_of(at)
       and has_own_lines(habitat, at, survey.lines, sightings)
       and has_own_nests(habitat, at, survey.lines, sightings)
   }
@@ -152,7 +159,7 @@ fn gather(
     if lines[at].habitat == position { by_line[at].size } else { 0 }
   })
 
-  claim result.name == name
+  claim result.name == name and result.group == group
   claim has_own_lines(result, position, lines, sightings)
   claim has_own_nests(result, position, lines, sightings)
 

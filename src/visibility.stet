@@ -1,7 +1,7 @@
 // Has the curves compete, and decides which nests each habitat's curve comes from.
 import math
 import ./fitting { Family, Fit }
-import ./habitats { Habitat, all_distances, group_distances }
+import ./habitats { Habitat, all_distances, distances_in_group, group_distances }
 import ./libm { Libm }
 import ./nests { Metres }
 
@@ -44,12 +44,42 @@ fn choose_sample(habitat: Habitat, by_group: [List<Metres>], minimum: MinSightin
   :whole_survey
 }
 
+// Whether this is the first of the habitat, its group and the whole survey to have enough nests, or
+// the whole survey if none has.
+pub spec fn is_sample_for(
+  sample: Sample,
+  habitat: Habitat,
+  habitats: [Habitat],
+  minimum: Int,
+) -> Bool {
+  is_sparse = habitat.distances.size < minimum
+  can_group_lend =
+    habitat.group is some(group) and distances_in_group(habitats, group).size >= minimum
+  match sample {
+    :own => not is_sparse
+    :group(lender) => is_sparse and can_group_lend and habitat.group == lender
+    :whole_survey => is_sparse and not can_group_lend
+  }
+}
+
+pub spec fn distances_of(sample: Sample, habitat: Habitat, habitats: [Habitat]) -> [Metres] {
+  match sample {
+    :own => habitat.distances
+    :group(group) => distances_in_group(habitats, group)
+    :whole_survey => all_distances(habitats)
+  }
+}
+
 pub type Contests {
   pub readonly samples: List<Sample>,     // One for each habitat.
   pub readonly own: List<Contest?>,       // One for each habitat.
   pub readonly by_group: List<Contest?>,  // One for each group, if some habitat needs it.
   pub readonly pooled: Contest?,          // Of the whole survey's nests, if some habitat needs it.
 }
+  claim @own.size == @samples.size
+  claim every sample in @samples {
+    if sample is :group(group) { group < @by_group.size }
+  }
 
 pub fn Contests.hold(
   habitats: [Habitat],
@@ -58,6 +88,7 @@ pub fn Contests.hold(
   minimum: MinSightings,
 ) -> Contests {
   claim result.own.size == habitats.size
+  claim result.by_group.size == group_count
 
   // A habitat has its own curve just when it has enough sightings.
   claim every at, habitat in habitats {
@@ -67,12 +98,26 @@ pub fn Contests.hold(
   // Nor can too few nests get a curve some other way, as by being pooled with nothing.
   claim before fitting.fit(_, distances) { distances.size >= minimum }
 
-  // A habitat's own curves are fitted to its own nests, and the pooled ones to every habitat's.
+  // A habitat that borrows takes its group's curve, if there's one, before the whole survey's.
+  claim every at, habitat in habitats {
+    is_sample_for(result.samples[at], habitat, habitats, minimum)
+  }
+
+  // A habitat's own curves are fitted to its own nests, a group's to its habitats', and the pooled
+  // ones to every habitat's. No group or survey has curves unless they're borrowed.
   claim every at, habitat in habitats {
     is_contest_of(result.own[at], habitat.distances, width, minimum)
   }
 
-  claim if habitats.any(habitat => habitat.nest_count() < minimum) {
+  claim every group, contest in result.by_group {
+    if result.samples.any(sample => sample is :group(lender) and lender == group) {
+      is_contest_of(contest, distances_in_group(habitats, group), width, minimum)
+    } else {
+      contest is none
+    }
+  }
+
+  claim if result.samples.has(:whole_survey) {
     is_contest_of(result.pooled, all_distances(habitats), width, minimum)
   } else {
     result.pooled is none
