@@ -39,6 +39,13 @@ def half_normal_survey(habitats, line_km, patchiness):
     return habitats, lines, nests, RATES
 
 
+def with_groups(survey, groups):
+    """Adds a column of groups to a survey's lines, from the group of each habitat that has one."""
+    habitats, [heading, *lines], nests, rates = survey
+    grouped = [f"{line},{groups.get(line.split(',')[1], '')}" for line in lines]
+    return habitats, [f"{heading},curve_group", *grouped], nests, rates
+
+
 def estimate(habitats, lines, nests, rates):
     """Takes each file's rows, and returns each population's estimate, low, high and notes."""
     areas = ["habitat,area_km2"] + [f"{habitat},{AREA_KM2}" for habitat in habitats]
