@@ -18,7 +18,7 @@ claim never uses fitting.fit except [analyze]
 
 // Estimates orangutan density from the nests seen along survey lines.
 data Options {
-  lines: cli.File,  // CSV with the columns line, habitat, length_km
+  lines: cli.File,  // CSV with the columns line, habitat, length_km and, optionally, curve_group
   nests: cli.File,  // CSV with the columns nest, line, distance_m, exclude
   rates: cli.File,  // CSV with the columns rate, habitat, estimate, se
   areas: cli.File?,  // CSV with the columns habitat, area_km2, to estimate the population

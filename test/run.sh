@@ -23,6 +23,7 @@ expect_text err 'no such file or folder'
 
 expect_exit 0 "$PROGRAM" --help
 expect_text out usage
+expect_text out curve_group
 
 # README.md's comparison is what the example gives, even if the rates come through a pipe.
 top=$(dirname "$0")/..
