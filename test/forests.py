@@ -60,7 +60,8 @@ def estimate(habitats, lines, nests, rates):
     assert counted + excluded == len(nests) - 1
     assert excluded == report.count("outside the strip")
     rows = re.findall(r"^(\w+) +(\S+) +(\S+) to (\S+)", report.split("\n\n")[1], re.MULTILINE)
-    return {name: [*map(float, numbers), re.findall(rf"^{name}: (.*)", report, re.MULTILINE)]
+    notes = re.findall(r"^(\w+): (.*)", report, re.MULTILINE)
+    return {name: [*map(float, numbers), [note for about, note in notes if about == name]]
             for name, *numbers in rows}
 
 
