@@ -1,5 +1,56 @@
 # Reviews
 
+## 2027-01-08, second look (29503b4)
+**One bug was found.** The six points of the review below are still open, and weren't tried again.
+
+### Bug: lines of very different lengths give a range that's far too sure, and false trends
+**Input.** Take one habitat, the example's three general rates, and no options. Give each line's nests the
+evenly spaced quantiles of a half-normal with a scale of 10 m. Then add eight lines of 0.01 km with no nests.
+
+| Lines | As they are | With those 80 m added |
+|-|-|-|
+| Two of 5 km, with 100 and 50 nests | `2.37  0.33 to 16.73` | `2.35  1.28 to 4.32` |
+| One of 10 km, with 150 nests | `2.37`, with no range and a note | `2.35  1.62 to 3.41`, with no note |
+| Two of 5 km, with 100 and 90 nests earlier, and 60 and 55 now | `0.35 to 1.03  unclear` | `0.44 to 0.83  fell` |
+
+**The right answer** is a range about as wide as before, since 80 m more says next to nothing about how much the
+forest varies. NOTES.md's rule 6 says that a range never looks surer than the data. Neither its exceptions nor
+README.md's "Where a range is too sure" include unequal lines, and nothing asks a team for equal ones.
+
+**What the program did** with lengths that a team could walk is below. Each simulated forest averages 600 nests
+per km², in patches 3 km long whose densities are gamma-distributed with shape 2. Lines cross the patches at
+random, visibility is half-normal with a scale of 12 m out to 30 m, and the rates are exact. Each row is 11.8 km.
+
+| Ten lines | Range held the truth, in 500 surveys | `fell` or `rose` with no change, in 300 resurveys on new lines |
+|-|-|-|
+| All of 1.18 km | 93% | 5% |
+| Two of 5 km, and eight of 0.225 km | 77% | not tried |
+| One of 10 km, and nine of 0.2 km | **49%** | **52%** |
+
+None of the ranges that missed came with a note. The estimates averaged 98% to 99% of the truth. The last row's
+49% becomes 72% with 1 km patches, and 94.5% with none. Milder lengths, from 0.5 to 4 km, gave 87% to 93% in
+patchy forests. A ratio's range has its formula in NOTES.md, so that formula and rule 6 disagree here.
+
+### What else was tried
+- 200 simulated surveys each with flat visibility, strips of 5 m and 500 m, distances rounded to 1 m and 5 m or
+  heaped at 0, a minimum of 20, and a total of 13 habitats. Their ranges held the truth 95% to 98% of the time.
+- 400 random surveys with shared and separate rates. The 399 totals added up, and their ranges kept NOTES.md's bounds.
+- Pausing a run for 70 s, replacing its nests file meanwhile, and starting it through a link changed nothing.
+  With its C helper killed or missing, it failed loudly and printed no report.
+- Ditto marks with each line ending, invisible characters, and joined files. The 22 given cases pass.
+- 500 habitats of about 120 nests each took 23 s.
+
+### For the owner to decide, worst first
+1. **Should README.md warn of very patchy forest?** Take six 1 km lines with about 27 nests between them, mostly on
+   one or two (gamma shape 0.2). The range held the truth in 80% of 400 surveys, and 38 of 200 resurveys on new
+   lines `fell` or `rose` with no change. README.md warns only of two lines, or a handful of nests.
+2. **Should a number under `exclude` be questioned?** Join two teams' nests files, of which the second has `exclude`
+   before `distance_m`. Its distances become reasons for exclusion. Done to the example after row 95, this takes
+   Lowland from 0.80 to `0.01  0.002 to 0.09`, with exit code 0 and no note about those records.
+3. **Should spaces that can't be seen matter?** In the example's lines, write `Peat swamp` with a no-break space on
+   P3 and P4. Without `--areas`, the report has two habitats that look the same, and the second gets the general decay
+   time. A no-break space after the heading `curve_group` silently turns groups off, though cells may end with one.
+
 ## 2027-01-08, after curve groups (e7fbca9)
 **No bug was found.** Each answer below follows README.md and NOTES.md, but some could mislead a user.
 
