@@ -1116,3 +1116,99 @@ test "a group's name can't break a note in two" with scenarios {
       .contains("the group Very\u{fffd}thick.\n")
   })
 }
+
+test "eighty metres of empty lines don't turn unclear into fell" with scenarios {
+  with_surveys(resurveys.long_lines_earlier, resurveys.long_lines_now, () => {
+    expect run_command("{both_surveys} --width 25") == success("""
+      CHANGE IN ORANGUTANS PER KM²
+      Habitat  Earlier   Now  Ratio     95% range  Trend    Largest uncertainty
+      Peat        2.98  1.97   0.66  0.42 to 1.04  unclear  nest counts on the lines (51%)
+
+      DENSITY PER KM²
+      Habitat  Nests  Orangutans     95% range  Largest uncertainty
+      Peat       505        1.97  1.26 to 3.10  nest decay time (44%)
+
+      SURVEY
+      Nest records: 126 (126 counted, 0 excluded)
+      Strip: 25 m on each side of the line
+      Habitat  Lines  With no nests      km  Nests
+      Peat        10              8  10.080    126
+
+      VISIBILITY CURVES
+      Fitted to  Nests  Curve          AIC  Support  Nests seen
+      Peat         126  half-normal  -60.4      50%         49%  chosen
+      Peat         126  hazard-rate  -57.3      10%         54%
+      Peat         126  cosine       -60.0      40%         53%
+
+      EXCLUDED NESTS
+      None.
+
+      EARLIER SURVEY
+
+      DENSITY PER KM²
+      Habitat  Nests  Orangutans     95% range  Largest uncertainty
+      Peat       761        2.98  2.04 to 4.34  nest decay time (55%)
+
+      SURVEY
+      Nest records: 190 (190 counted, 0 excluded)
+      Strip: 25 m on each side of the line
+      Habitat  Lines  With no nests      km  Nests
+      Peat        10              8  10.080    190
+
+      VISIBILITY CURVES
+      Fitted to  Nests  Curve          AIC  Support  Nests seen
+      Peat         190  half-normal  -92.0      53%         50%  chosen
+      Peat         190  hazard-rate  -88.3       8%         54%
+      Peat         190  cosine       -91.4      39%         53%
+
+      EXCLUDED NESTS
+      None.
+
+      """)
+  })
+}
+
+test "lines that count as one give no range, and the notes say why" with scenarios {
+  with_surveys("", resurveys.unequal_lines, () => {
+    expect run_command("lines nests rates {small}") == success("""
+      DENSITY PER KM²
+      Habitat  Nests  Orangutans     95% range  Largest uncertainty
+      Peat       181        0.71             -  -
+      Swamp      250        0.98  0.49 to 1.97  nest counts on the lines (41%)
+      Hill       245        0.96             -  -
+      Ridge      156        0.61  0.29 to 1.30  nest counts on the lines (43%)
+
+      NOTES
+      Peat: no range, since one line is most of its distance.
+      Hill: no range, since one line is most of its distance.
+
+      SURVEY
+      Nest records: 128 (128 counted, 0 excluded)
+      Strip: 25 m on each side of the line
+      Habitat  Lines  With no nests      km  Nests
+      Peat         9              8  10.080     45
+      Swamp        2              0   4.700     29
+      Hill         2              0   4.800     29
+      Ridge        5              0   6.500     25
+
+      VISIBILITY CURVES
+      Fitted to  Nests  Curve          AIC  Support  Nests seen
+      Peat          45  half-normal  -20.4      45%         49%  chosen
+      Peat          45  hazard-rate  -17.9      13%         55%
+      Peat          45  cosine       -20.2      41%         52%
+      Swamp         29  half-normal  -12.5      44%         49%  chosen
+      Swamp         29  hazard-rate  -10.1      14%         54%
+      Swamp         29  cosine       -12.3      42%         52%
+      Hill          29  half-normal  -12.5      44%         49%  chosen
+      Hill          29  hazard-rate  -10.1      14%         54%
+      Hill          29  cosine       -12.3      42%         52%
+      Ridge         25  half-normal  -10.6      44%         49%  chosen
+      Ridge         25  hazard-rate   -8.3      14%         54%
+      Ridge         25  cosine       -10.5      42%         52%
+
+      EXCLUDED NESTS
+      None.
+
+      """)
+  })
+}

@@ -163,3 +163,67 @@ pub const after_fire = """
   E2,Empty,1
   S1,Single,1 2.2
   """
+
+pub const long_lines_earlier = """
+  P1,Peat,5 10.9 7.7 3.8 10.0 4.3 14.4 1.5 7.2 7.9 7.5 6.9 2.2 0.7 1.2 1.0 1.8 1.1 17.7 6.4 0.6 5.2
+    12.2 1.3 11.5 15.8 10.2 10.7 1.9 18.0 16.8 2.9 8.2 10.3 0.3 14.0 5.7 2.8 13.9 2.7 2.5 6.0 8.1
+    2.7 0.9 9.0 2.5 19.1 12.3 4.8 6.8 5.5 6.4 10.1 13.7 9.9 19.5 3.5 12.8 4.5 2.1 0.8 2.3 2.4 8.8
+    4.1 13.4 3.6 15.2 7.4 22.4 5.4 3.3 16.3 9.4 24.3 15.6 3.0 5.0 2.9 10.6 9.2 16.0 8.7 4.7 11.4 0.1
+    1.9 4.3 8.5 1.4 5.7 7.4 11.8 11.0 5.4 6.3 2.6 23.2 4.0 0.2
+  P2,Peat,5 6.5 4.2 11.9 3.4 4.5 1.3 19.9 0.9 21.6 5.8 12.1 0.7 12.6 6.6 6.0 17.1 6.2 12.9 4.8 3.1
+    1.5 14.2 18.3 3.4 7.3 6.7 2.1 9.1 0.6 7.1 13.2 9.6 4.9 5.3 3.2 9.8 13.5 9.7 5.9 21.0 5.1 3.1 1.7
+    11.3 7.6 14.6 5.1 8.6 16.5 15.4 6.1 4.0 11.2 20.4 8.1 3.8 10.5 14.8 7.8 3.7 18.7 0.2 10.8 0.4
+    0.4 17.4 5.6 1.7 12.5 3.9 4.6 8.3 0.0 13.1 8.0 7.0 0.5 9.3 1.6 3.6 6.9 15.0 8.9 8.4 9.5 2.0 4.4
+    1.1 11.7 2.3
+  P3,Peat,0.01
+  P4,Peat,0.01
+  P5,Peat,0.01
+  P6,Peat,0.01
+  P7,Peat,0.01
+  P8,Peat,0.01
+  P9,Peat,0.01
+  P10,Peat,0.01
+  """
+
+pub const long_lines_now = """
+  P1,Peat,5 24.0 3.9 9.6 4.2 5.2 0.4 4.6 20.6 4.4 3.7 11.1 1.4 19.1 9.3 2.1 8.1 0.7 1.6 2.4 4.0 2.0
+    16.3 13.6 8.8 12.7 2.2 0.9 9.9 9.7 15.3 5.3 8.7 11.7 4.7 3.4 1.0 0.6 6.5 8.0 0.5 11.3 3.6 9.1
+    1.1 6.2 15.0 5.4 4.8 7.0 3.0 13.1 13.4 2.5 21.4 3.1 7.1 1.8 1.9 7.3 6.8 22.5 10.1 18.6 10.2 4.3
+    18.0 7.7 2.3 14.7 5.5
+  P2,Peat,5 10.6 3.8 6.1 9.0 8.4 4.5 11.5 7.6 17.6 5.9 2.8 7.2 12.3 5.6 2.7 15.6 0.1 7.5 16.0 10.7
+    0.2 14.1 4.1 1.3 8.3 2.9 10.9 3.5 16.7 10.4 0.0 12.1 17.1 8.5 5.8 5.1 13.9 0.3 6.6 1.2 2.6 12.5
+    5.0 9.4 6.3 6.0 19.8 6.7 1.5 3.2 0.8 11.9 12.9 14.4 7.9 1.7
+  P3,Peat,0.01
+  P4,Peat,0.01
+  P5,Peat,0.01
+  P6,Peat,0.01
+  P7,Peat,0.01
+  P8,Peat,0.01
+  P9,Peat,0.01
+  P10,Peat,0.01
+  """
+
+pub const unequal_lines = """
+  P1,Peat,10 0.7 2.6 18.3 10.7 1.5 7.7 3.5 3.2 7.0 4.4 13.5 6.0 9.3 11.7 8.5 17.0 5.0 6.3 8.1 2.9
+    1.0 5.3 15.9 22.7 4.1 6.6 0.1 14.2 11.2 5.7 12.2 20.0 0.4 15.0 1.8 3.8 7.4 9.7 8.9 10.2 2.1 4.7
+    1.2 12.8 2.4
+  P2,Peat,0.01
+  P3,Peat,0.01
+  P4,Peat,0.01
+  P5,Peat,0.01
+  P6,Peat,0.01
+  P7,Peat,0.01
+  P8,Peat,0.01
+  P9,Peat,0.01
+  S1,Swamp,1 16.6 7.8 5.1 4.6 12.8 0.6 2.4
+  S2,Swamp,3.7 21.8 3.3 10.3 4.2 18.6 8.3 6.1 0.2 9.6 11.9 2.8 5.6 11.1 6.6 7.2 1.5 3.7 1.1 13.9
+    15.1 9.0 1.9
+  H1,Hill,1 16.6 7.8 5.1 4.6 12.8 0.6 2.4
+  H2,Hill,3.8 21.8 3.3 10.3 4.2 18.6 8.3 6.1 0.2 9.6 11.9 2.8 5.6 11.1 6.6 7.2 1.5 3.7 1.1 13.9 15.1
+    9.0 1.9
+  R1,Ridge,4 5.5 13.1 21.4 14.4 18.0 2.8 15.9 7.3 9.4 4.9 6.0 10.2 0.2 3.8
+  R2,Ridge,0.5 0.7 3.3
+  R3,Ridge,1 6.6 12.0 7.9 8.6 1.7
+  R4,Ridge,0.5 4.3
+  R5,Ridge,0.5 1.2 11.0 2.2
+  """
