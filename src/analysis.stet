@@ -90,6 +90,13 @@ pub fn analyze(inputs: Inputs) -> Analysis {
     }
   }
 
+  // One line that's nine tenths of a habitat's distance leaves it no range.
+  claim every at, habitat in result.habitats {
+    if habitat.lines.any(line => 0 < 9 * habitat.surveyed.units <= 10 * line.length.units) {
+      result.densities[at]?.orangutans.margins is none
+    }
+  }
+
   claim match inputs.areas_km2 {
     none => result.population is none
     some(areas) =>

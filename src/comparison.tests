@@ -99,7 +99,8 @@ data Drawn { first_line: FirstLine, walks: Walks, studies: [Study; 2] }
 type FirstLine = Int where 0 <= it <= 2
 type Walks = List<Walk> where 4 <= it.size <= 9
 
-fn Drawn.analyze(self) -> Analysis {
+// Each forest also gets `stubs` lines of one metre, with no nests.
+fn Drawn.analyze(self, stubs: Size = 0) -> Analysis {
   var written = "", rates_csv: Text = resurveys.rates_csv, count = 0
   for at, walk in @walks {
     written.add(" {@first_line + at},{walk.forest.name},{walk.km}")
@@ -112,6 +113,7 @@ fn Drawn.analyze(self) -> Analysis {
   for forest in Forest.all.filter(forest => @walks.any(walk => walk.forest == forest)) {
     study = @studies[Int(forest)]
     rates_csv.add("days_to_decay,{forest.name},{study.days},{study.error}\n")
+    for stub in 0..stubs { written.add(" {forest.name}{stub},{forest.name},0.001") }
   }
 
   analysis_of(written, rates_csv)
@@ -129,6 +131,27 @@ test "swapping any two surveys swaps each habitat's trend" (a: Drawn, b: Drawn)
   (first, second) = (a.analyze(), b.analyze())
   expect Map.of(compare(first, second, none).by_habitat, row => (row.name, row.trend()))
     == Map.of(compare(second, first, none).by_habitat, row => (row.name, opposite(row.trend())))
+}
+
+// How wide each range in a comparison is: the densities', the ratios' and Overall's.
+fn widths_of(earlier: Analysis, now: Analysis) -> List<F64?> {
+  changes = compare(earlier, now, now.habitats.map(_ => 7.0))
+  ranges = changes.by_habitat.flat_map(row => [row.earlier?.range(), row.now?.range(), row.range])
+  (ranges + [changes.overall?.range]).map(any_range => {
+    range = try any_range
+    if range.low == 0.0 { range.high } else { (range.high / range.low).ln() }
+  })
+}
+
+test "a few more metres of line change next to nothing in any range" (a: Drawn, b: Drawn)
+    with Libm = LocalLibm {} {
+  with_stubs = widths_of(a.analyze(stubs: 5), b.analyze(stubs: 8))
+  for at, plain in widths_of(a.analyze(), b.analyze()) {
+    expect (with_stubs[at] is none) == (plain is none)
+    if plain is some(before) and with_stubs[at] is some(after) {
+      expect (after / before).is_near(1.0, 0.03)
+    }
+  }
 }
 
 // The rest is a plain reading of the rules for a ratio's range in NOTES.md.
