@@ -16,7 +16,7 @@
 6. A range never looks surer than our data. Seeing no nests doesn't show that there are no orangutans.
    This stops at the method's assumptions. A borrowed curve is taken to suit its habitat, and where it
    doesn't, the range is far too sure. So it is if visibility falls away right from the line. With two
-   lines or a handful of nests, it's somewhat too sure.
+   lines, very unequal ones or a handful of nests, it's somewhat too sure.
 7. Writing one of README.md's words for "no" in a blank `exclude` cell never changes the report, or
    whether the run stops.
 8. The notes that a habitat's nests are nearer or farther than the rest, or that its range is very
@@ -28,6 +28,7 @@
 12. With no group named, the `curve_group` column changes nothing in the report.
 13. Groups never change which nests are counted, or the estimate for a habitat that has its own curve or
     no group.
+14. One line that's nine tenths of a habitat's distance leaves it no range. Equal lines all count in full.
 
 ## Other rules
 - Files are UTF-8, with commas and decimal points. Other columns and blank rows are ignored, and so is
@@ -83,10 +84,11 @@
   It never falls back on its densities' ranges.
 - A ratio's range combines these independent parts as a density's does. Here w is a habitat's share of
   today's population and v its share of the earlier one, on the same areas. In its own row, both are 1.
-  - Counts, for each habitat. With n nests on k lines, a line's residual is (its nests − its share of n
-    by length) / n × √(k/(k − 1)), or 0 in a survey where that habitat has no line of its name. The
-    squared cv is the sum over lines of (w × today's residual − v × the earlier)², but at least
-    w²/(today's n) + v²/(the earlier n). The degrees of freedom are the smaller k, less 1.
+  - Counts, for each habitat. With n nests, on lines that count as k by README.md's rule, a line's residual
+    is (its nests − its share of n by length) / n × √(k/(k − 1)), or 0 in a survey where that habitat has
+    no line of its name. The squared cv is the sum over all lines of (w × today's residual − v × the
+    earlier)², but at least w²/(today's n) + v²/(the earlier n). The degrees of freedom are the smaller k,
+    less 1.
   - Curve fit and curve choice, for each survey: the habitats' cvs, weighted by w or v and added up,
     with their fewest degrees of freedom.
   - Each study of a rate, known by its rate, estimate and se in either file: its cv times the difference

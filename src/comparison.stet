@@ -1,6 +1,7 @@
 // How density has changed since an earlier survey.
 import math
 import ./analysis { Analysis }
+import ./habitats { counts_as_one_line }
 import ./pairing { Pair, pair_up }
 import ./ratios { Resurvey, Visit }
 import ./sheet { NameKey, key_of }
@@ -54,13 +55,13 @@ spec fn has_density(survey: Analysis, habitat: Size?) -> Bool {
   habitat is some(at) and at < survey.densities.size and survey.densities[at] is not none
 }
 
-// Whether a survey has a density, counted nests and at least two lines in a habitat.
+// Whether a survey has a density, counted nests and lines that count as two or more in a habitat.
 spec fn is_well_surveyed(survey: Analysis, habitat: Size?) -> Bool {
   habitat is some(at)
     and has_density(survey, habitat)
     and at < survey.habitats.size
     and survey.habitats[at].distances.size > 0
-    and survey.habitats[at].lines.size >= 2
+    and not counts_as_one_line(survey.habitats[at])
 }
 
 // `areas_km2` has one for each of today's habitats.

@@ -163,7 +163,11 @@ fn Found.walks(self, forest: Forest) -> List<Walk> {
 }
 
 fn Found.n(self, forest: Forest) -> F64 { F64(@walks(forest).sum(walk => walk.nest_count)) }
-fn Found.k(self, forest: Forest) -> F64 { F64(@walks(forest).size) }
+
+fn Found.k(self, forest: Forest) -> F64 {
+  lengths = @walks(forest).map(walk => F64(walk.km))
+  (math.sum(lengths).powi(2) / math.dot(lengths, lengths)).round()
+}
 
 fn Found.position(self, forest: Forest) -> Int {
   @results.habitats.find_where(habitat => habitat.name == forest.name) else panic("it was surveyed")

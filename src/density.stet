@@ -1,6 +1,6 @@
 // Turns a habitat's nest counts into orangutans per km².
 import math
-import ./habitats { Habitat }
+import ./habitats { Habitat, counts_as_one_line }
 import ./nests { Metres }
 import ./rates { Rates }
 import ./uncertainty { Estimate, Factor, Margin }
@@ -29,7 +29,7 @@ pub spec fn is_density_of(
       found.orangutans.value,
       seen * (1.0 / (effective_km2 * rates.nests_per_orangutan())),
     )
-    and (found.orangutans.margins is none) == (habitat.lines.size < 2)
+    and (found.orangutans.margins is none) == counts_as_one_line(habitat)
 }
 
 // Returns none if the contest has no winner.
@@ -95,11 +95,11 @@ pub fn estimate(habitat: Habitat, width: Metres, contest: Contest, rates: Rates)
 // `factors` are the uncertainties in `per_nest_seen`, the density that each nest stands for.
 fn from_counts(habitat: Habitat, per_nest_seen: F64, factors: [Factor]) -> Estimate {
   // One line says nothing about how much lines differ, so any range would look too sure.
-  claim (result.margins is none) == (habitat.lines.size < 2)
+  claim (result.margins is none) == counts_as_one_line(habitat)
   claim identical(result.value, F64(habitat.nest_count()) * per_nest_seen)
 
   value = F64(habitat.nest_count()) * per_nest_seen
-  if habitat.lines.size < 2 { return Estimate { value, margins: none } }
+  if habitat.effective_lines() < 2 { return Estimate { value, margins: none } }
   if habitat.nest_count() > 0 {
     return Estimate.of_product(value, factors + [count_factor(habitat)])
   }
@@ -111,7 +111,7 @@ fn from_counts(habitat: Habitat, per_nest_seen: F64, factors: [Factor]) -> Estim
 
 // The uncertainty in nests per km, by estimator R2 of Fewster and others (2009).
 fn count_factor(habitat: Habitat) -> Factor {
-  line_count = F64(habitat.lines.size)
+  line_count = F64(habitat.effective_lines())
   nest_count = F64(habitat.nest_count())
   per_km = nest_count / F64(habitat.surveyed)
   scatter =

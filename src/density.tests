@@ -15,26 +15,33 @@ fn habitat_with(lines: [(Int, Int)]) -> Habitat {
   }
 }
 
-// The range in nests, when next to nothing is uncertain but the counts.
+// The estimate in nests, when next to nothing is uncertain but the counts.
+fn estimate_of(lines: [(Int, Int)]) -> Estimate {
+  from_counts(habitat_with(lines), 1.0, [Factor { source: :curve_fit, cv: 1e-9 }])
+}
+
 fn range_of(lines: [(Int, Int)]) -> Range {
-  from_counts(habitat_with(lines), 1.0, [Factor { source: :curve_fit, cv: 1e-9 }]).range()
-    else panic("there's no range")
+  estimate_of(lines).range() else panic("there's no range")
 }
 
 test "each line's count is set against its own length" {
-  // At 20 nests per km, these are 20 too many and 20 too few.
-  factor = count_factor(habitat_with([(1, 40), (4, 60)]))
+  // At 25 nests per km, these are 20 too many and 20 too few.
+  factor = count_factor(habitat_with([(1, 45), (3, 55)]))
   expect factor.cv.is_near(0.4, 1e-12) and factor.degrees_of_freedom == 1.0
 
   // These agree, which leaves only the luck in a count of 100.
-  expect count_factor(habitat_with([(1, 20), (4, 80)])).cv.is_near(0.1, 1e-12)
+  expect count_factor(habitat_with([(1, 25), (3, 75)])).cv.is_near(0.1, 1e-12)
 }
 
 type Lines = List<(u8, u8)> where 2 <= it.size <= 12
 
 test "any counts leave room for more nests, and any nest rules out none at all" (lines: Lines) {
   count = F64(lines.sum(line => Int(line.1)))
-  range = range_of(lines.map(((km, nests)) => (Int(km) + 1, Int(nests))))
+  walked = lines.map(((km, nests)) => (Int(km) + 1, Int(nests)))
+  lengths = walked.map(line => F64(line.0))
+  any_range = estimate_of(walked).range()
+  expect (any_range is none) == (math.sum(lengths).powi(2) / math.dot(lengths, lengths) < 1.5)
+  range = any_range else return
 
   // Luck alone would move the count by its square root.
   expect count + max(1.96 * count.sqrt(), 3.68) < range.high < F64.infinity()

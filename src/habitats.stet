@@ -17,6 +17,50 @@ pub data Habitat {
 
 pub fn Habitat.nest_count(self) -> Size { @distances.size }
 
+// How many lines a range counts, since a short one says little about how much a forest varies. It's
+// (their total length)² / (the sum of their squared lengths), to the nearest whole number, halves
+// up. It works in millimetres, so that rounding can't tip a half.
+pub fn Habitat.effective_lines(self) -> Int {
+  spec squares = squared_lengths(self)
+  claim if squares > 0 {
+    (2 * result - 1) * squares <= 2 * @surveyed.units * @surveyed.units < (2 * result + 1) * squares
+  }
+
+  claim (result < 2) == counts_as_one_line(self)
+
+  // Equal lines all count.
+  spec length = @lines.first()?.length.units else 0
+  spec are_equal = @lines.all(line => line.length.units == length)
+  claim if are_equal and @surveyed.units == @lines.size * length { result == @lines.size } by {
+    sum_bounds(
+      @lines,
+      line => line.length.units * line.length.units,
+      length * length,
+      length * length,
+    )
+    prove squares == @lines.size * length * length
+    prove squares > 0
+    prove @surveyed.units * @surveyed.units == @lines.size * squares
+  }
+
+  total = i128(@surveyed.units)
+  sum_of_squares = @lines.sum(line => i128(line.length.units) * line.length.units)
+  Int((2 * total * total + sum_of_squares) / (2 * sum_of_squares))
+}
+
+spec fn squared_lengths(habitat: Habitat) -> Int {
+  habitat.lines.sum(line => line.length.units * line.length.units)
+}
+
+// Whether a habitat's lines are worth less than one and a half.
+pub spec fn counts_as_one_line(habitat: Habitat) -> Bool {
+  claim every line in habitat.lines {
+    if 0 < 9 * habitat.surveyed.units <= 10 * line.length.units { result }
+  }
+
+  2 * habitat.surveyed.units * habitat.surveyed.units < 3 * squared_lengths(habitat)
+}
+
 // The distances of the nests that are counted in all of a group's habitats.
 pub fn group_distances(habitats: [Habitat], group: Size) -> List<Metres> {
   claim result == distances_in_group(habitats, group)

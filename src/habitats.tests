@@ -19,3 +19,21 @@ test "lines and habitats with no nests are still surveyed" {
     },
   ]
 }
+
+fn effective_lines_of(lengths_km: [Str]) -> Int {
+  var text = "line,habitat,length_km\n"
+  for at, length in lengths_km { text.add("{at},Peat,{length}\n") }
+  tally(Survey.parse(text), [])[0].effective_lines()
+}
+
+test "a count of lines that ends in a half is rounded up, and one that's a hair less isn't" {
+  expect effective_lines_of(["0.1", "0.1", "0.1", "0.1", "0.6"]) == 3
+  expect effective_lines_of(["0.1", "0.1", "0.1", "0.1", "0.600001"]) == 2
+  expect effective_lines_of(["5000", "5000", "5000", "5000", "30000"]) == 3
+  expect effective_lines_of(["5000", "5000", "5000", "5000", "30000.000001"]) == 2
+}
+
+test "equal lines all count, however long or many they are" {
+  count = each(1, 2, 3, 7, 5000)
+  expect effective_lines_of(List.filled(count, each("0.001", "1.1", "40000"))) == count
+}

@@ -717,7 +717,7 @@ test "lines match by name, and each survey has its own strip and exclusions" wit
     expect run_command("{both_surveys} {options}") == comparison_of(reports_alone(options), """
       CHANGE IN ORANGUTANS PER KM²
       Habitat  Earlier   Now  Ratio     95% range  Trend    Largest uncertainty
-      PEAT        0.80  0.75   0.93  0.22 to 4.03  unclear  nest counts on the lines (89%)
+      PEAT        0.80  0.75   0.93  0.21 to 4.08  unclear  nest counts on the lines (89%)
       """)
   })
 }

@@ -41,29 +41,35 @@ pub fn range_of(take habitats: List<Resurvey>, areas_km2: [F64]) -> Range? {
   Range { ..around_one, low: now / (earlier * spread), high: now * spread / earlier }
 }
 
-fn Visit.shows_variation(self) -> Bool { @habitat.nest_count() > 0 and @habitat.lines.size >= 2 }
+fn Visit.shows_variation(self) -> Bool {
+  @habitat.nest_count() > 0 and @habitat.effective_lines() >= 2
+}
 
 // A line that's rich or poor in both surveys adds little to this.
 fn count_factor(both: Resurvey) -> Factor {
   Resurvey { earlier, now } = both
   lines =
     pair_up(earlier.habitat.lines.map(line => line.key), now.habitat.lines.map(line => line.key))
-  squares = lines.map(line => (now.residual(line.now) - earlier.residual(line.earlier)).powi(2))
+  (earlier_count, count) = (earlier.habitat.effective_lines(), now.habitat.effective_lines())
+  squares = lines.map(line => {
+    (now.residual(line.now, count) - earlier.residual(line.earlier, earlier_count)).powi(2)
+  })
+
   scatter = math.sum(squares.sorted_by(square => square))
 
   // Two surveys can agree by luck, so the variance is at least that of two Poisson counts.
   Factor {
     source: :nest_counts,
     cv: max(scatter, now.poisson_variance() + earlier.poisson_variance()).sqrt(),
-    degrees_of_freedom: F64(min(earlier.habitat.lines.size, now.habitat.lines.size) - 1),
+    degrees_of_freedom: F64(min(earlier_count, count) - 1),
   }
 }
 
 // How far a line's count is from its share by length, weighted by the habitat's share.
-fn Visit.residual(self, position: Size?) -> F64 {
+fn Visit.residual(self, position: Size?, effective_lines: Int) -> F64 {
   line = @habitat.lines[position else return 0.0]
   nest_count = F64(@habitat.nest_count())
-  line_count = F64(@habitat.lines.size)
+  line_count = F64(effective_lines)
   expected = nest_count * F64(line.length) / F64(@habitat.surveyed)
   @share * (F64(line.nest_count) - expected) / nest_count * (line_count / (line_count - 1.0)).sqrt()
 }

@@ -117,7 +117,13 @@ fn habitat_notes(inputs: Inputs, results: Analysis, habitat: Int) -> List<Text> 
   }
 
   if results.densities[habitat] is some(density) and density.orangutans.margins is none {
-    found.push("no range, since one line can't show how much nest counts vary")
+    found.push(
+      if results.habitats[habitat].lines.size == 1 {
+        "no range, since one line can't show how much nest counts vary"
+      } else {
+        "no range, since one line is most of its distance"
+      }
+    )
   }
 
   if results.densities[habitat] is some(density) and density.orangutans.has_very_wide_range() {

@@ -142,7 +142,8 @@ def check(groups):
             expect_row(report, "VISIBILITY", f"{source} +{len(sample)} +{f.name}",
                        [f.aic, 100 * support[f], 100 * f.effective_width / width])
 
-        k, km = len(lengths), sum(lengths.values())
+        km = sum(lengths.values())
+        k = int(km ** 2 / sum(l * l for l in lengths.values()) + 0.5)
         per_km = len(own) / km
         counts = {line: sum(on == line for on, _ in seen) for line in lengths}
         scatter = sum(l * l * (counts[line] / l - per_km) ** 2 for line, l in lengths.items())
