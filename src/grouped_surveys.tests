@@ -5,6 +5,11 @@ pub fn lines_csv(survey: Str) -> Text {
   resurveys.lines_csv(survey).replace("length_km", "length_km,curve_group")
 }
 
+// The same survey as resurveys.tests would write it, with no column of groups.
+pub fn without_groups(survey: Str) -> Text {
+  survey.words().map(word => word.cut_last(',').0).join(" ")
+}
+
 pub const thick_hill = """
   P1,Peat,1, 19.6 9.1 12.1 6.3 1.1 4.0 0.6 22.5 2.6 15.2 23.8 21.8 5.8 4.8 23.1 4.5 5.6 1.3 0.8
   P2,Peat,1, 7.7 12.7 10.2 2.3 10.5 16.0 9.3 5.3 7.4 2.8 1.8 13.8 18.6 14.1 15.6 8.5 11.1 20.7 3.3
@@ -119,4 +124,37 @@ pub const hill_earlier = """
   H2,Hill,1 12.0 0.8
   H3,Hill,1 10.6 3.5 6.1 8.5 9.4 7.6 4.1
   H4,Hill,1 1.9 4.7 1.3 2.4
+  """
+
+pub const unburnt_habitats = """
+  O1,Open,1, 24.8 13.4 3.0 15.4 10.9 6.3 0.7 13.0 5.8 1.5 2.1 16.6 3.3 12.8 22.6 11.4 11.8 8.1 16.4
+    1.4 13.6 23.4 16.9 16.1 6.0 5.5 19.4 7.7 2.4
+  O2,Open,1, 5.0 3.6 1.0 14.1 0.8 5.3 12.0 1.7 19.1 6.6 21.8 4.6 10.5 23.8 3.8 7.9 4.7 17.4 9.3 2.9
+    10.1 6.4 10.3 13.2 22.2 6.9 9.6 3.2 7.2 1.1 2.7 17.7 7.1 15.0
+  O3,Open,1, 3.5 18.8 8.2 14.5 5.6 9.1 12.4 24.3 6.8 15.7 11.3 21.4 8.7 4.2 10.7 14.3 8.4 4.1 19.7
+    0.2 11.1 20.1 14.7 0.4 18.2 6.1
+  O4,Open,1, 2.0 12.2 4.4 15.9 5.2 20.7 15.2 0.1 21.1 12.6 8.6 7.6 0.5 9.8 1.8 3.9 18.0 7.4 13.9 9.4
+    8.9 23.0 10.0 2.3 4.9 1.3 17.2 18.5 20.4 11.6 2.6
+  S1,Swamp,1,Thick 10.0 11.4 3.5 3.2 9.0
+  S2,Swamp,1,Thick 0.4 1.6 14.0 6.9 4.2 2.9 5.9 5.4 0.1
+  S3,Swamp,1,Thick 2.2 8.2 1.9 3.9
+  S4,Swamp,1,Thick 7.5 4.6 5.0 1.0 2.5 0.7 6.4 1.3
+  H1,Hill,1,Thick 4.9 2.4 10.4 13.2 4.3
+  H2,Hill,1,Thick 0.2 8.9 7.8
+  H3,Hill,1,Thick 1.5 2.8 5.5 6.9 6.1 3.3
+  H4,Hill,1,Thick 0.6 3.8 1.0 1.9
+  """
+
+pub const burnt_now = """
+  B1,Burnt,1, 19.3
+  B2,Burnt,1, 2.2 12.1
+  B3,Burnt,1,
+  B4,Burnt,1, 6.8
+  """
+
+pub const burnt_earlier = """
+  B1,Burnt,1, 20.5 21.6 1.2 4.5 12.6 0.7 10.8 13.9 5.0
+  B2,Burnt,1, 8.5 5.5 11.4 16.1 2.6 9.1 14.6 19.5 24.2 7.0 12.0 9.6
+  B3,Burnt,1, 6.5 18.6 0.2 16.9 1.6 3.0 13.2
+  B4,Burnt,1, 6.0 10.2 7.5 15.3 17.7 3.5 8.0 2.1 22.9 4.0
   """

@@ -227,3 +227,52 @@ pub const unequal_lines = """
   R4,Ridge,0.5 4.3
   R5,Ridge,0.5 1.2 11.0 2.2
   """
+
+pub const open_forest = """
+  O1,Open,1 16.4 15.1 1.5 4.8 6.8 20.7 6.2 5.8 17.6 13.2 19.6 21.4 22.0 11.0 10.0 19.5 15.5 9.0 18.1
+    7.0 22.1 23.3 19.8 0.3 1.8 14.6 18.9 10.6 1.2 23.6
+  O2,Open,1 3.4 14.4 14.8 11.1 2.4 1.9 2.5 13.2 4.6 10.1 17.2 14.4 0.7 11.8 9.9 24.7 5.2 9.1 18.4
+    1.7 18.0 6.3 7.1 5.6 4.5 2.1 9.6 21.5 4.2 2.2
+  O3,Open,1 5.9 0.6 14.1 8.3 13.9 4.9 0.6 17.5 0.4 14.0 1.0 2.3 20.8 19.9 20.2 4.4 9.3 10.5 10.4 5.0
+    5.3 4.0 4.8 6.0 4.1 3.2 3.8 3.4 15.5 9.5
+  O4,Open,1 8.6 3.0 13.6 17.0 0.1 3.3 16.8 1.6 8.8 10.3 12.9 21.1 15.2 1.4 6.1 3.2 12.4 2.9 2.3 8.4
+    12.6 24.1 13.8 13.8 5.4 15.9 2.2 9.8 4.9 2.0
+  O5,Open,1 16.0 7.7 7.4 4.0 24.5 1.2 12.8 1.0 4.4 9.7 2.8 1.7 11.3 3.8 4.3 19.3 7.0 21.0 1.3 1.1
+    23.8 3.9 10.2 1.4 2.8 11.2 2.7 12.3 13.3 11.4
+  O6,Open,1 5.1 12.0 8.5 0.0 11.7 20.0 5.5 7.6 6.4 16.2 13.4 8.8 9.0 22.4 7.6 20.4 6.6 21.7 8.9 8.1
+    2.0 17.9 5.9 22.3 9.7 12.0 10.7 24.9 21.8 5.4
+  O7,Open,1 9.2 5.3 8.1 16.5 3.5 14.9 8.6 18.8 0.2 3.5 17.7 12.5 2.6 10.5 13.7 19.2 18.6 9.9 11.6
+    4.7 19.0 7.4 0.4 12.1 7.7 5.7 17.1 8.2 2.5 22.6
+  O8,Open,1 1.6 24.3 10.7 19.4 1.3 18.7 12.2 11.0 13.0 11.5 8.7 5.6 2.6 10.8 6.4 6.3 13.5 18.3 3.7
+    7.5 0.5 14.7 16.6 6.1 17.3 20.6 7.8 15.4 9.4 4.3
+  O9,Open,1 4.6 23.1 10.9 16.1 14.2 7.9 6.6 16.7 7.9 11.7 22.9 11.9 15.7 5.1 12.4 3.7 9.5 5.8 3.1
+    14.3 21.2 9.2 16.3 6.8 7.2 11.3 7.3 24.0 15.3 6.9
+  O10,Open,1 20.3 22.8 14.5 6.7 12.8 0.3 0.8 0.7 0.9 10.2 3.1 7.2 8.4 15.6 0.1 15.0 13.1 0.9 17.8
+    2.9 6.5 12.7 16.9 15.8 18.2 3.6 8.0 1.9 23.4 4.1
+  """
+
+pub const hill_of_sixty = """
+  H1,Hill,1 3.5 15.8 3.1 1.2 0.3 0.7
+  H2,Hill,1 2.4 6.5 7.5 2.9 12.2 3.4
+  H3,Hill,1 2.5 1.3 0.4 1.5 4.0 5.3
+  H4,Hill,1 2.0 5.0 9.2 9.6 5.9 7.0
+  H5,Hill,1 4.8 2.8 1.6 8.5 13.4 4.6
+  H6,Hill,1 5.7 4.4 6.3 2.7 6.8 1.8
+  H7,Hill,1 2.2 8.1 0.1 5.5 3.7 7.3
+  H8,Hill,1 0.2 11.4 0.8 1.7 3.2 6.1
+  H9,Hill,1 4.1 3.8 10.7 4.3 0.9 2.1
+  H10,Hill,1 0.6 7.8 8.8 10.1 5.1 1.1
+  """
+
+pub const hill_of_fifty_nine = """
+  H1,Hill,1 3.4 15.8 3.0 1.2 0.3 0.7
+  H2,Hill,1 5.8 6.5 3.1 6.0 10.1 13.4
+  H3,Hill,1 2.4 1.3 0.4 1.5 2.6 2.0
+  H4,Hill,1 4.9 11.3 9.6 3.6 7.0 4.7
+  H5,Hill,1 2.8 1.6 4.0 5.1 4.5 7.8
+  H6,Hill,1 5.4 7.5 2.7 6.7 1.9 2.3
+  H7,Hill,1 8.4 0.1 5.6 3.7 7.2 0.2
+  H8,Hill,1 8.8 0.8 1.7 3.3 6.3 4.2
+  H9,Hill,1 3.9 12.2 4.4 1.0 2.1 0.6
+  H10,Hill,1 8.1 9.2 10.6 5.3 1.1
+  """
