@@ -1,7 +1,8 @@
 import ./analysis { Inputs, analyze }
+import ./grouped_surveys
 import ./libm { Libm }
 import ./local_libm { LocalLibm }
-import ./nests
+import ./nests { Metres }
 import ./rates
 import ./resurveys
 import ./special
@@ -42,15 +43,19 @@ test "a ratio's range decides alone, and only if it doesn't touch 1" {
   expect trends == [:fell, :unclear, :unclear, :rose]
 }
 
-fn analysis_of(written: Str, rates_csv: Str) -> Analysis {
-  walked = Survey.parse(resurveys.lines_csv(written))
-  analyze(Inputs {
+fn inputs_of(lines_csv: Str, written: Str, rates_csv: Str) -> Inputs {
+  walked = Survey.parse(lines_csv)
+  Inputs {
     survey: walked,
     nests: nests.parse(resurveys.nests_csv(written), walked),
     rates: rates.parse(rates_csv, walked),
     width: 25,
     min_sightings: 20,
-  })
+  }
+}
+
+fn analysis_of(written: Str, rates_csv: Str) -> Analysis {
+  analyze(inputs_of(resurveys.lines_csv(written), written, rates_csv))
 }
 
 table opposite(trend: Trend) -> Trend {
@@ -88,22 +93,38 @@ table Study | days: F64 | error: F64 {
   long      | 2000.0    | 280.0
 }
 
+// Two of these are one group, by name.
+table Group | cell: Str {
+  blank     | ""
+  thick     | "Thick"
+  capitals  | "THICK"
+  open      | "Open"
+}
+
 type Km = Int where 1 <= it <= 3
 type NestCount = Int where 0 <= it <= 14
 
 data Walk { forest: Forest, km: Km, nest_count: NestCount }
 
-// A line's name is its position, after `first_line`. Each forest has a study of the decay time.
-data Drawn { first_line: FirstLine, walks: Walks, studies: [Study; 2] }
+// A line's name is its position, after `first_line`. Each forest has a study of the decay time, and
+// perhaps a group. Every nest is inside the strip.
+data Drawn {
+  first_line: FirstLine,
+  walks: Walks,
+  studies: [Study; 2],
+  groups: [Group; 2] = [:blank, :blank],
+  width: Width = 25,
+}
 
 type FirstLine = Int where 0 <= it <= 2
+type Width = Int where 25 <= it <= 30
 type Walks = List<Walk> where 4 <= it.size <= 9
 
 // Each forest also gets `stubs` lines of one metre, with no nests.
 fn Drawn.analyze(self, stubs: Size = 0) -> Analysis {
   var written = "", rates_csv: Text = resurveys.rates_csv, count = 0
   for at, walk in @walks {
-    written.add(" {@first_line + at},{walk.forest.name},{walk.km}")
+    written.add(" {@first_line + at},{walk.forest.name},{walk.km},{@groups[Int(walk.forest)].cell}")
     for _ in 0..walk.nest_count {
       count += 1
       written.add(" {min(count * 7 % 25, count * 11 % 23)}")
@@ -113,10 +134,11 @@ fn Drawn.analyze(self, stubs: Size = 0) -> Analysis {
   for forest in Forest.all.filter(forest => @walks.any(walk => walk.forest == forest)) {
     study = @studies[Int(forest)]
     rates_csv.add("days_to_decay,{forest.name},{study.days},{study.error}\n")
-    for stub in 0..stubs { written.add(" {forest.name}{stub},{forest.name},0.001") }
+    for stub in 0..stubs { written.add(" {forest.name}{stub},{forest.name},0.001,") }
   }
 
-  analysis_of(written, rates_csv)
+  inputs = inputs_of(grouped_surveys.lines_csv(written), written, rates_csv)
+  analyze(Inputs { ..inputs, width: Metres(@width) })
 }
 
 test "a survey compared with itself is always unclear" (drawn: Drawn) with Libm = LocalLibm {} {
@@ -131,6 +153,42 @@ test "swapping any two surveys swaps each habitat's trend" (a: Drawn, b: Drawn)
   (first, second) = (a.analyze(), b.analyze())
   expect Map.of(compare(first, second, none).by_habitat, row => (row.name, row.trend()))
     == Map.of(compare(second, first, none).by_habitat, row => (row.name, opposite(row.trend())))
+}
+
+table Reach | metres: F64 {
+  short     | 3.0
+  middling  | 8.0
+  long      | 24.0
+}
+
+// A habitat with eight equal lines, which both surveys found just the same.
+data Unchanged { nests_per_line: NestsPerLine, reach: Reach }
+type NestsPerLine = Int where 1 <= it <= 6
+
+fn analyze_unchanged(habitats: [Unchanged; 3], groups: [Group; 3]) -> Analysis {
+  var written = "", count = 0
+  for at, habitat in habitats {
+    for line in 0..8 {
+      written.add(" {at}-{line},{at},1,{groups[at].cell}")
+      for _ in 0..habitat.nests_per_line {
+        count += 1
+        written.add(" {habitat.reach.metres * F64(min(count * 7 % 25, count * 11 % 23)) / 22.0}")
+      }
+    }
+  }
+
+  inputs = inputs_of(grouped_surveys.lines_csv(written), written, resurveys.rates_csv)
+  analyze(Inputs { ..inputs, min_sightings: 33 })
+}
+
+test "the same nests show no trend, whichever curves each survey's groups give them" (
+  habitats: [Unchanged; 3],
+  earlier_groups: [Group; 3],
+  groups: [Group; 3],
+) with Libm = LocalLibm {} {
+  earlier = analyze_unchanged(habitats, earlier_groups)
+  changes = compare(earlier, analyze_unchanged(habitats, groups), none)
+  expect changes.by_habitat.all(change => change.trend() == :unclear)
 }
 
 // How wide each range in a comparison is: the densities', the ratios' and Overall's.
@@ -154,7 +212,7 @@ test "a few more metres of line change next to nothing in any range" (a: Drawn, 
   }
 }
 
-// The rest is a plain reading of the rules for a ratio's range in NOTES.md.
+// The rest is a plain reading of the rules for a ratio's range in NOTES.md and README.md.
 data Found { drawn: Drawn, results: Analysis }
 data Part { source: Source, variance: F64, degrees: F64 = F64.infinity() }
 
@@ -213,7 +271,33 @@ fn Found.share_using(self, study: Study, forests: [Forest]) -> F64 {
   @population(forests.filter(forest => @drawn.studies[Int(forest)] == study)) / @population(forests)
 }
 
+fn Found.group(self, forest: Forest) -> Text { @drawn.groups[Int(forest)].cell.lower_ascii() }
+
+fn Found.source(self, forest: Forest) -> Text {
+  if @n(forest) >= 20.0 { return "itself" }
+  members = Forest.all.filter(other => @group(other) == @group(forest))
+  can_lend = @group(forest) != "" and math.sum_of(members, member => @n(member)) >= 20.0
+  if can_lend { "group {@group(forest)}" } else { "the whole survey" }
+}
+
+fn Found.width_times_share_seen(self, forest: Forest) -> F64 {
+  best = @results.contests.for_habitat(@position(forest))?.winner() else panic("it has a curve")
+  F64(@drawn.width) * best.fit.share_seen
+}
+
 fn plain_range(earlier: Found, now: Found, forests: [Forest]) -> Range? {
+  var range = try unstretched_range(earlier, now, forests)
+  for forest in forests.filter(forest => earlier.source(forest) != now.source(forest)) {
+    q = now.width_times_share_seen(forest) / earlier.width_times_share_seen(forest)
+    w = now.population([forest]) / now.population(forests)
+    v = earlier.population([forest]) / earlier.population(forests)
+    if q < 1.0 { range.low *= q.pow((w + v) / 2.0) } else { range.high *= q.pow((w + v) / 2.0) }
+  }
+
+  range
+}
+
+fn unstretched_range(earlier: Found, now: Found, forests: [Forest]) -> Range? {
   if not forests.all(forest => earlier.is_enough(forest) and now.is_enough(forest)) { return none }
 
   var parts = earlier.curve_parts(forests) + now.curve_parts(forests)
