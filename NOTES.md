@@ -29,6 +29,7 @@
 13. Groups never change which nests are counted, or the estimate for a habitat that has its own curve or
     no group.
 14. One line that's nine tenths of a habitat's distance leaves it no range. Equal lines all count in full.
+15. Stretching never narrows a range. It changes no density, ratio or largest uncertainty.
 
 ## Other rules
 - Files are UTF-8, with commas and decimal points. Other columns and blank rows are ignored, and so is
@@ -93,3 +94,5 @@
     with their fewest degrees of freedom.
   - Each study of a rate, known by its rate, estimate and se in either file: its cv times the difference
     between the total w and the total v that use it.
+- Overall's range is stretched for each habitat whose own is, by that habitat's q to the power (w + v)/2.
+  Overall gets no line of its own under the table.

@@ -5,6 +5,7 @@ import ./fitting
 import ./habitats { Habitat, all_distances, has_every_nest, has_own_lines, has_own_nests }
 import ./nests { Metres, Nest, Verdict }
 import ./rates { Rates }
+import ./sheet { NameKey, key_of }
 import ./survey { Survey }
 import ./uncertainty { Estimate }
 import ./visibility { Contests, MinSightings, distances_of, is_contest_of, is_sample_for }
@@ -22,6 +23,7 @@ pub data Analysis {
   width: Metres?,           // This is none if it wasn't given and no nest counts.
   verdicts: List<Verdict>,  // One for each nest.
   habitats: List<Habitat>,
+  groups: List<Text>,
   contests: Contests,
   densities: List<Density?>,  // One for each habitat, which is none if it has no curve.
   population: Population?,    // This is none without areas.
@@ -30,6 +32,17 @@ pub data Analysis {
 }
 
 pub fn Analysis.has_every_density(self) -> Bool { @densities.all(density => density is not none) }
+
+// Whose nests a habitat's curve comes from, in terms that another survey shares.
+pub type CurveSource = own | group(NameKey) | whole_survey
+
+pub fn Analysis.curve_source(self, habitat: Size) -> CurveSource {
+  match @contests.samples[habitat] {
+    :own => :own
+    :group(group) => :group(key_of(@groups[group]))
+    :whole_survey => :whole_survey
+  }
+}
 
 // The total is none unless every habitat has an estimate.
 pub data Population { by_habitat: List<Estimate?>, total: Estimate? }
@@ -45,6 +58,7 @@ pub fn analyze(inputs: Inputs) -> Analysis {
   spec lines = inputs.survey.lines
   spec counted = nests.sightings(result.verdicts)
   claim result.habitats.size == inputs.survey.habitats.size
+  claim result.groups == inputs.survey.groups
   claim every at, habitat in result.habitats {
     habitat.name == inputs.survey.habitats[at]
       and habitat.group == inputs.survey.group_of(at)
@@ -124,7 +138,17 @@ pub fn analyze(inputs: Inputs) -> Analysis {
 
   population = inputs.areas_km2.map(areas => count_population(densities, areas))
   mismatches = find_mismatches(tallies, contests, densities)
-  Analysis { width, verdicts, habitats: tallies, contests, densities, population, mismatches }
+  groups = inputs.survey.groups
+  Analysis {
+    width,
+    verdicts,
+    habitats: tallies,
+    groups,
+    contests,
+    densities,
+    population,
+    mismatches,
+  }
 }
 
 // Checks each habitat that has an estimate from a borrowed curve, against that curve's nests.

@@ -15,6 +15,7 @@ pub data Change {
   earlier: Estimate? = none,
   now: Estimate? = none,
   range: Range? = none,
+  is_stretched: Bool = false,  // Whether a habitat's range allows for a new source of its curve.
 }
 
 // `overall` is none without areas.
@@ -116,22 +117,28 @@ fn habitat_change(earlier: Analysis, now: Analysis, pair: Pair) -> Change {
   claim is_density_in(result.now, now, pair.now)
   claim (result.range is not none)
     == (is_well_surveyed(earlier, pair.earlier) and is_well_surveyed(now, pair.now))
+  claim result.is_stretched
+    == (result.range is not none
+      and pair is Pair { earlier: some(then), now: some(at) }
+      and earlier.curve_source(then) != now.curve_source(at))
 
   name = match pair.now {
     some(at) => now.habitats[at].name
     none => earlier.habitats[pair.earlier else panic("one survey has the habitat")].name
   }
 
-  Change {
+  var change = Change {
     name,
     earlier: orangutans_in(earlier, pair.earlier),
     now: orangutans_in(now, pair.now),
-    range: if resurvey_of(earlier, now, pair) is some(both) {
-      ratios.range_of([both], [1.0])
-    } else {
-      none
-    },
   }
+
+  if resurvey_of(earlier, now, pair) is some(both) {
+    change.range = ratios.range_of([both], [1.0])
+    change.is_stretched = change.range is not none and both.has_new_curve_source()
+  }
+
+  change
 }
 
 fn orangutans_in(survey: Analysis, habitat: Size?) -> Estimate? {
@@ -144,7 +151,11 @@ fn resurvey_of(earlier: Analysis, now: Analysis, pair: Pair) -> Resurvey? {
 }
 
 fn visit(survey: Analysis, habitat: Size) -> Visit? {
-  Visit { habitat: survey.habitats[habitat], density: try survey.densities[habitat] }
+  Visit {
+    habitat: survey.habitats[habitat],
+    density: try survey.densities[habitat],
+    curve_source: survey.curve_source(habitat),
+  }
 }
 
 fn overall_change(earlier: Analysis, now: Analysis, pairs: [Pair], areas_km2: [F64]) -> Change {

@@ -66,7 +66,14 @@ table opposite(trend: Trend) -> Trend {
 
 test "swapping the surveys swaps a trend that's at the very edge of unclear"
     with Libm = LocalLibm {} {
-  earlier = analysis_of(each(resurveys.peat_earlier, resurveys.six_lines), resurveys.rates_csv)
+  // In the last two, peat borrows a curve that's narrower or wider than today's, which is its own.
+  earlier_surveys: List<Text> = [
+    resurveys.peat_earlier,
+    resurveys.six_lines,
+    "{resurveys.too_few_nests} {resurveys.hill_of_sixty}",
+    "{resurveys.too_few_nests} H1,Hill,1 24 22 20 18 16 14 12 3",
+  ]
+  earlier = analysis_of(each(earlier_surveys), resurveys.rates_csv)
   written = each(resurveys.peat_now, resurveys.three_lines_kept)
 
   // This closes in on two neighbouring floats for today's decay time.
@@ -100,6 +107,8 @@ table Group | cell: Str {
   capitals  | "THICK"
   open      | "Open"
 }
+
+fn Group.key(self) -> Text { @cell.lower_ascii() }
 
 type Km = Int where 1 <= it <= 3
 type NestCount = Int where 0 <= it <= 14
@@ -188,7 +197,32 @@ test "the same nests show no trend, whichever curves each survey's groups give t
 ) with Libm = LocalLibm {} {
   earlier = analyze_unchanged(habitats, earlier_groups)
   changes = compare(earlier, analyze_unchanged(habitats, groups), none)
-  expect changes.by_habitat.all(change => change.trend() == :unclear)
+  for at, change in changes.by_habitat {
+    // A group that keeps its name is the same source, even if its habitats have changed.
+    if earlier.contests.samples[at] is :group(_)
+        and earlier_groups[at].key() == groups[at].key()
+        and members(earlier_groups, groups[at]) != members(groups, groups[at]) {
+      continue
+    }
+
+    expect change.trend() == :unclear
+  }
+}
+
+fn members(groups: [Group], group: Group) -> List<Bool> {
+  groups.map(other => other.key() == group.key())
+}
+
+// This is a known limit, which README.md gives, and not a goal.
+test "a group that gains a thick habitat can show a false rise" with Libm = LocalLibm {} {
+  habitats = [
+    Unchanged { nests_per_line: 1, reach: :long },
+    Unchanged { nests_per_line: 4, reach: :long },
+    Unchanged { nests_per_line: 4, reach: :short },
+  ]
+  earlier = analyze_unchanged(habitats, [:thick, :thick, :blank])
+  change = compare(earlier, analyze_unchanged(habitats, [:thick; 3]), none).by_habitat[1]
+  expect change.trend() == :rose and not change.is_stretched
 }
 
 // How wide each range in a comparison is: the densities', the ratios' and Overall's.
@@ -271,7 +305,7 @@ fn Found.share_using(self, study: Study, forests: [Forest]) -> F64 {
   @population(forests.filter(forest => @drawn.studies[Int(forest)] == study)) / @population(forests)
 }
 
-fn Found.group(self, forest: Forest) -> Text { @drawn.groups[Int(forest)].cell.lower_ascii() }
+fn Found.group(self, forest: Forest) -> Text { @drawn.groups[Int(forest)].key() }
 
 fn Found.source(self, forest: Forest) -> Text {
   if @n(forest) >= 20.0 { return "itself" }
@@ -357,7 +391,10 @@ fn expect_plain_ranges(a: Drawn, b: Drawn) -> Comparison {
 
   expect changes.by_habitat.map(row => row.name) == forests.map(forest => Text(forest.name))
   for at, forest in forests {
-    expect_same(changes.by_habitat[at].range, plain_range(earlier, now, [forest]))
+    row = changes.by_habitat[at]
+    expect_same(row.range, plain_range(earlier, now, [forest]))
+    expect row.is_stretched
+      == (row.range is not none and earlier.source(forest) != now.source(forest))
   }
 
   expect_same(changes.overall?.range, plain_range(earlier, now, forests))
@@ -395,4 +432,18 @@ test "Overall's range follows the rules when lines and studies move between habi
   }
 
   expect expect_plain_ranges(earlier, now).overall?.range is not none
+}
+
+test "a group is the same source however it's spelled, and another group isn't"
+    with Libm = LocalLibm {} {
+  earlier = Drawn {
+    first_line: 0,
+    walks: walks_with(3, [9, 0, 8, 6, 2, 3]),
+    studies: [:usual, :usual],
+    groups: [:thick, :thick],
+  }
+
+  group = each(Group.all)
+  changes = expect_plain_ranges(earlier, Drawn { ..earlier, groups: [group, group], width: 30 })
+  expect changes.by_habitat.all(row => row.is_stretched == (group is :blank | :open))
 }

@@ -9,8 +9,13 @@ import ./visibility { Contest }
 // A team that should see this many nests sees none 2.5% of the time, if nests lie at random.
 const most_nests_when_none_seen = 3.6888794541139363
 
-// The nests and orangutans are per km². `factors` are the errors in the curve and the rates.
-pub data Density { nests: F64, orangutans: Estimate, factors: List<Factor> }
+// The nests and orangutans are per km².
+pub data Density {
+  nests: F64,
+  orangutans: Estimate,
+  factors: List<Factor>,  // The errors in the curve and the rates.
+  effective_width: F64,   // The strip's width in metres, times the share seen.
+}
 
 // Whether these are README.md's two formulas, for this habitat, these rates and the winning curve.
 pub spec fn is_density_of(
@@ -29,6 +34,7 @@ pub spec fn is_density_of(
       found.orangutans.value,
       seen * (1.0 / (effective_km2 * rates.nests_per_orangutan())),
     )
+    and identical(found.effective_width, F64(width) * winner.fit.share_seen)
     and (found.orangutans.margins is none) == counts_as_one_line(habitat)
 }
 
@@ -89,6 +95,7 @@ pub fn estimate(habitat: Habitat, width: Metres, contest: Contest, rates: Rates)
     nests: F64(habitat.nest_count()) / effective_km2,
     orangutans: from_counts(habitat, per_nest_seen, factors),
     factors,
+    effective_width: F64(width) * fit.share_seen,
   }
 }
 

@@ -731,8 +731,9 @@ test "Overall follows the habitat that has most of the orangutans" with scenario
       CHANGE IN ORANGUTANS PER KM²
       Habitat  Earlier   Now  Ratio     95% range  Trend  Largest uncertainty
       Peat        1.24  0.48   0.38  0.21 to 0.69  fell   nest counts on the lines (64%)
-      Hill        0.34  1.12   3.30  1.54 to 7.09  rose   nest counts on the lines (83%)
+      Hill        0.34  1.12   3.30  1.54 to 7.21  rose   nest counts on the lines (83%)
       Overall     1.16  0.53   0.46  0.27 to 0.78  fell   nest counts on the lines (59%)
+      Hill: its curve's source changed, so its range is stretched.
       """)
   })
 }
@@ -995,7 +996,8 @@ test "each survey of a comparison has its own groups" with scenarios {
       Habitat  Earlier   Now  Ratio     95% range  Trend    Largest uncertainty
       Peat        1.21  1.10   0.91  0.47 to 1.77  unclear  nest counts on the lines (53%)
       Swamp       1.23  1.28   1.04  0.46 to 2.36  unclear  nest counts on the lines (49%)
-      Hill        0.69  0.20   0.29  0.06 to 1.33  unclear  nest counts on the lines (85%)
+      Hill        0.69  0.20   0.29  0.05 to 1.33  unclear  nest counts on the lines (85%)
+      Hill: its curve's source changed, so its range is stretched.
 
       DENSITY PER KM²
       Habitat  Nests  Orangutans     95% range  Largest uncertainty

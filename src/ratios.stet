@@ -1,16 +1,19 @@
 // The range for the ratio of two surveys' densities, in which the errors that they share cancel.
 import math
+import ./analysis { CurveSource }
 import ./density { Density }
 import ./habitats { Habitat }
 import ./pairing { pair_up }
 import ./uncertainty { Estimate, Factor, Origin, Range, Source }
 
 // A habitat as one survey found it. range_of sets `share`, its part of that survey's population.
-pub data Visit { habitat: Habitat, density: Density, share: F64 = 1.0 }
+pub data Visit { habitat: Habitat, density: Density, curve_source: CurveSource, share: F64 = 1.0 }
 
 fn Visit.per_km2(self) -> F64 { @density.orangutans.value }
 
 pub data Resurvey { earlier: Visit, now: Visit }
+
+pub fn Resurvey.has_new_curve_source(self) -> Bool { @earlier.curve_source != @now.curve_source }
 
 // Returns the earlier population and today's, on the same areas.
 pub fn populations(habitats: [Resurvey], areas_km2: [F64]) -> (F64, F64) {
@@ -38,7 +41,25 @@ pub fn range_of(take habitats: List<Resurvey>, areas_km2: [F64]) -> Range? {
   )
   around_one = Estimate.of_product(1.0, factors).range() else panic("a product has a range")
   spread = around_one.high
-  Range { ..around_one, low: now / (earlier * spread), high: now * spread / earlier }
+  (down, up) = stretches(habitats)
+  Range { ..around_one, low: now / (earlier * spread * down), high: now * spread * up / earlier }
+}
+
+// If a curve's source has changed, the two curves may differ although the forest hasn't changed.
+// Returns what to divide the range's lower end by, and multiply its upper end by, to allow for it.
+fn stretches(habitats: [Resurvey]) -> (F64, F64) {
+  var down = 1.0, up = 1.0
+  for both in habitats {
+    if not both.has_new_curve_source() { continue }
+
+    // The wider is always on top, so that swapping the surveys gives exactly the same stretch.
+    (earlier, now) = (both.earlier.density.effective_width, both.now.density.effective_width)
+    weight = (both.earlier.share + both.now.share) / 2.0
+    stretch = (max(earlier, now) / min(earlier, now)).pow(weight)
+    if now < earlier { down *= stretch } else { up *= stretch }
+  }
+
+  (down, up)
 }
 
 fn Visit.shows_variation(self) -> Bool {

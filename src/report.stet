@@ -31,7 +31,14 @@ pub fn write_comparison(changes: Comparison, earlier_report: Str, report: Str) -
   if changes.overall is some(change) { rows.push(change_cells(change)) }
 
   columns = unicode.format_table(rows, [:left, :right, :right, :right, :right])
-  "CHANGE IN ORANGUTANS PER KM²\n{columns}\n{report}\nEARLIER SURVEY\n\n{earlier_report}"
+  var text = "CHANGE IN ORANGUTANS PER KM²\n{columns}"
+  for change in changes.by_habitat {
+    if change.is_stretched {
+      text.add(note_line(change.name, "its curve's source changed, so its range is stretched"))
+    }
+  }
+
+  "{text}\n{report}\nEARLIER SURVEY\n\n{earlier_report}"
 }
 
 fn change_cells(change: Change) -> List<Text> {
@@ -83,9 +90,7 @@ fn range_cells(value: F64?, any_range: Range?, places: Int) -> [Text; 3] {
 fn notes(inputs: Inputs, results: Analysis) -> Text {
   var text = ""
   for at, habitat in results.habitats {
-    for note in habitat_notes(inputs, results, at) {
-      text.add(printf.replace_control_chars("{habitat.name}: {note}.") + "\n")
-    }
+    for note in habitat_notes(inputs, results, at) { text.add(note_line(habitat.name, note)) }
   }
 
   incomplete = results.verdicts.count(verdict => verdict is :excluded(:unknown_line | :no_distance))
@@ -95,6 +100,10 @@ fn notes(inputs: Inputs, results: Analysis) -> Text {
   }
 
   if text.is_empty() { "" } else { "NOTES\n{text}" }
+}
+
+fn note_line(habitat: Str, note: Str) -> Text {
+  printf.replace_control_chars("{habitat}: {note}.") + "\n"
 }
 
 fn habitat_notes(inputs: Inputs, results: Analysis, habitat: Int) -> List<Text> {

@@ -43,3 +43,13 @@ test "a change's densities are rounded as in their own reports, and its ratio al
   expect change_cells(change)
     == ["Peat", "1.00", "0.022", "0.022", "0.021 to 0.024", "fell", "nest decay time (50%)"]
 }
+
+test "a habitat's name can't break the line about its stretched range in two" {
+  changes = Comparison {
+    by_habitat: [Change { name: "Thick\nhill", is_stretched: true }],
+    overall: none,
+  }
+
+  expect write_comparison(changes, "", "")
+    .contains("\nThick\u{fffd}hill: its curve's source changed")
+}

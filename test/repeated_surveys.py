@@ -49,6 +49,8 @@ def compare(files):
     assert ran.returncode == int("no estimate" in ran.stdout), ran.stderr
     changes = {}
     for row in ran.stdout.split("\n\n")[0].splitlines()[2:]:
+        if row.endswith("stretched."):
+            continue
         name, _, _, ratio, span, trend, _ = re.split("  +", row)
         low, high = (None, None) if span == "-" else map(float, span.split(" to "))
         changes[name] = Change(None if ratio == "-" else float(ratio), low, high, trend)
