@@ -276,3 +276,10 @@ pub const hill_of_fifty_nine = """
   H9,Hill,1 3.9 12.2 4.4 1.0 2.1 0.6
   H10,Hill,1 8.1 9.2 10.6 5.3 1.1
   """
+
+pub const open_peat = """
+  P1,Peat,1 9.4 0.9 4.3 0.5 19.9 14.8 2.0 3.5 6.7
+  P2,Peat,1 12.7 16.5 8.0 21.5 8.4 11.5 8.9 3.9 15.6 7.1 17.5 23.6 5.4 10.9
+  P3,Peat,1 7.5 5.0 4.6 0.2 5.8 1.3
+  P4,Peat,1 2.4 10.4 9.9 13.4 12.1 14.0 2.7 6.2 1.6 18.6 3.1
+  """
