@@ -501,6 +501,14 @@ fn has_a_nest_in_two_places(records: [Record]) -> Bool {
   usable.any(a => usable.any(b => a.name == b.name and (a.line, a.place) != (b.line, b.place)))
 }
 
+// What's said of a habitat that has these records, before the note that it has no estimate.
+fn plain_warnings(habitat: Str, records: [Record]) -> List<Text> {
+  struck_out = records.count(record => record.is_struck_out)
+  if F64(struck_out) <= F64(records.size) / 3.0 { return [] }
+  share = "{struck_out} of its {records.size} records"
+  ["{habitat}: the team excluded {share}. Check the exclude column."]
+}
+
 test "the report accounts for any records as a plain reading of the rules does" (records: Records)
     with scenarios {
   var rows: Text = nests_header, exclusions = List<Text>(), counts = [0; 4]
@@ -537,6 +545,14 @@ test "the report accounts for any records as a plain reading of the rules does" 
     expect printed.has("Hill 2 {Int(h1 == 0) + 1} 3.000 {h1}")
     heading = printed.find("EXCLUDED NESTS") else panic("there's no list")
     expect printed[heading + 2..] == exclusions
+
+    for (habitat, own) in [
+      ("Peat", records.filter(record => record.line is :p1 | :p2)),
+      ("Hill", records.filter(record => record.line == :h1)),
+    ] {
+      notes = notes_in(ran.stdout).filter(note => note.starts_with(habitat))
+      expect notes[..notes.size - 1] == plain_warnings(habitat, own)
+    }
   })
 }
 
