@@ -42,6 +42,8 @@
   area that's given twice, missing for a habitat, or given for a habitat that has no lines.
 - A second row for a nest is excluded as a repeat if its line and distance agree with the first, and
   stops the run if they don't. `exclude` applies to its own row, so it can settle which one counts.
+- For the note on exclusions, a habitat's records include repeats, and those with no distance or outside
+  the strip. A record with no known line belongs to no habitat.
 - The strip has one width for the whole survey, and a nest at its edge counts. Only counted nests go
   toward the minimum for a curve.
 - A habitat is in the group that any of its lines names. If they name two, the run stops at the first

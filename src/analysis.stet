@@ -3,7 +3,7 @@ import ./borrowing { Mismatch, Sums, is_mismatch_of }
 import ./density { Density, is_density_of }
 import ./fitting
 import ./habitats { Habitat, all_distances, has_every_nest, has_own_lines, has_own_nests }
-import ./nests { Metres, Nest, Verdict }
+import ./nests { Metres, Nest, RecordCount, Verdict }
 import ./rates { Rates }
 import ./sheet { NameKey, key_of }
 import ./survey { Survey }
@@ -23,6 +23,7 @@ pub data Analysis {
   width: Metres?,           // This is none if it wasn't given and no nest counts.
   verdicts: List<Verdict>,  // One for each nest.
   habitats: List<Habitat>,
+  records: List<RecordCount>,  // One for each habitat.
   groups: List<Text>,
   contests: Contests,
   densities: List<Density?>,  // One for each habitat, which is none if it has no curve.
@@ -64,6 +65,12 @@ pub fn analyze(inputs: Inputs) -> Analysis {
       and habitat.group == inputs.survey.group_of(at)
       and has_own_lines(habitat, at, lines, counted)
       and has_own_nests(habitat, at, lines, counted)
+  }
+
+  // A habitat's records are all those on its lines, whether or not they were counted.
+  claim result.records.size == result.habitats.size
+  claim every at, count in result.records {
+    nests.is_record_count_of(count, at, inputs.nests, lines)
   }
 
   // A habitat with enough sightings uses curves that were fitted to its own nests. One with too few
@@ -138,12 +145,12 @@ pub fn analyze(inputs: Inputs) -> Analysis {
 
   population = inputs.areas_km2.map(areas => count_population(densities, areas))
   mismatches = find_mismatches(tallies, contests, densities)
-  groups = inputs.survey.groups
   Analysis {
     width,
     verdicts,
     habitats: tallies,
-    groups,
+    records: nests.count_records(inputs.nests, inputs.survey),
+    groups: inputs.survey.groups,
     contests,
     densities,
     population,

@@ -1,6 +1,6 @@
 // The nests that were written down, and which of them count.
 import ./sheet { NameKey, key_of }
-import ./survey { Survey }
+import ./survey { Line, Survey }
 
 // Distances are kept to the millimetre, so that a nest at the strip's very edge is always inside.
 pub type Metres = Decimal(3)
@@ -173,4 +173,41 @@ pub fn sightings(verdicts: [Verdict]) -> List<Sighting> {
 pub fn usual_width(nests: [Nest]) -> Metres? {
   distances = sightings(screen(nests, none)).map(sighting => sighting.distance).sorted()
   distances[..distances.size - distances.size / 20].last()
+}
+
+// The records on one habitat's lines, whatever became of them.
+pub data RecordCount { total: Int = 0, excluded_by_team: Int = 0 }
+
+// So many exclusions suggest that the column holds something other than reasons.
+pub fn RecordCount.is_suspect(self) -> Bool { 3 * @excluded_by_team > @total }
+
+spec fn is_in_habitat(nest: Nest, habitat: Int, lines: [Line]) -> Bool {
+  nest.line is some(line) and line < lines.size and lines[line].habitat == habitat
+}
+
+pub spec fn is_record_count_of(
+  count: RecordCount,
+  habitat: Int,
+  nests: [Nest],
+  lines: [Line],
+) -> Bool {
+  count.total == nests.count(nest => is_in_habitat(nest, habitat, lines))
+    and count.excluded_by_team
+      == nests.count(nest => is_in_habitat(nest, habitat, lines) and nest.team_reason is not none)
+}
+
+// Returns a count for each of the survey's habitats.
+pub fn count_records(nests: [Nest], survey: Survey) -> List<RecordCount> {
+  claim result.size == survey.habitats.size
+  claim every at, count in result { is_record_count_of(count, at, nests, survey.lines) }
+
+  var counts = List.filled(survey.habitats.size, RecordCount {})
+  for nest in nests {
+    line = nest.line else continue
+    edit count = counts[survey.lines[line].habitat]
+    count.total += 1
+    if nest.team_reason is not none { count.excluded_by_team += 1 }
+  }
+
+  counts
 }

@@ -6,7 +6,7 @@ import ./borrowing { Mismatch }
 import ./comparison { Change, Comparison }
 import ./fitting { Family }
 import ./habitats { Habitat }
-import ./nests { Metres, Nest, Reason, Verdict }
+import ./nests { Metres, Nest, Reason, RecordCount, Verdict }
 import ./uncertainty { Estimate, Range }
 import ./visibility { Contest, Contests, Sample }
 
@@ -90,6 +90,10 @@ fn range_cells(value: F64?, any_range: Range?, places: Int) -> [Text; 3] {
 fn notes(inputs: Inputs, results: Analysis) -> Text {
   var text = ""
   for at, habitat in results.habitats {
+    if warn_of_exclusions(results.records[at]) is some(note) {
+      text.add(note_line(habitat.name, note))
+    }
+
     for note in habitat_notes(inputs, results, at) { text.add(note_line(habitat.name, note)) }
   }
 
@@ -104,6 +108,12 @@ fn notes(inputs: Inputs, results: Analysis) -> Text {
 
 fn note_line(habitat: Str, note: Str) -> Text {
   printf.replace_control_chars("{habitat}: {note}.") + "\n"
+}
+
+fn warn_of_exclusions(records: RecordCount) -> Text? {
+  if not records.is_suspect() { return none }
+  share = "{records.excluded_by_team} of its {records.total} records"
+  "the team excluded {share}. Check the exclude column"
 }
 
 fn habitat_notes(inputs: Inputs, results: Analysis, habitat: Int) -> List<Text> {
