@@ -158,3 +158,24 @@ pub const burnt_earlier = """
   B3,Burnt,1, 6.5 18.6 0.2 16.9 1.6 3.0 13.2
   B4,Burnt,1, 6.0 10.2 7.5 15.3 17.7 3.5 8.0 2.1 22.9 4.0
   """
+
+pub const mistyped_group = """
+  P1,Peat,1, 9.4 0.9 4.3 0.5 19.9 14.8 2.0 3.5 6.7
+  P2,Peat,1, 12.7 16.5 8.0 21.5 8.4 11.5 8.9 3.9 15.6 7.1 17.5 23.6 5.4 10.9
+  P3,Peat,1, 7.5 5.0 4.6 0.2 5.8 1.3
+  P4,Peat,1, 2.4 10.4 9.9 13.4 12.1 14.0 2.7 6.2 1.6 18.6 3.1
+  L1,Lowland,1,Dry 16.1 18.2 5.8 5.2 14.6
+  L2,Lowland,1,Dry 0.7 2.6 21.5 11.3 6.9 4.7 9.6 8.9 0.2
+  L3,Lowland,1,Dry 3.6 13.3 3.1 6.4
+  L4,Lowland,1,Dry 12.2 7.6 8.2 1.7 4.2 1.2 10.4 2.2
+  H1,Hill,1,Dri 8.5 10.7 13.5
+  H2,Hill,1,Dri
+  H3,Hill,1,Dri 6.6 5.0 0.7 18.3
+  H4,Hill,1,Dri 2.1 3.5
+  S1,Scrub,1,Dry 5.4 8.0
+  S2,Scrub,1,Dry 16.7 1.0 11.3
+  S3,Scrub,1,Dry 3.1
+  R1,Ridge,1, 7.7 19.4
+  R2,Ridge,1, 14.0 5.3
+  R3,Ridge,1, 1.0 10.5 3.1
+  """
