@@ -1,3 +1,11 @@
+import ./analysis { analyze }
+import ./grouped_surveys
+import ./libm { Libm }
+import ./local_libm { LocalLibm }
+import ./nests
+import ./rates
+import ./resurveys
+import ./survey { Survey }
 import ./uncertainty { Margin }
 
 fn shown_range(value: F64, margin: F64, places: Int) -> Text {
@@ -52,4 +60,54 @@ test "a habitat's name can't break the line about its stretched range in two" {
 
   expect write_comparison(changes, "", "")
     .contains("\nThick\u{fffd}hill: its curve's source changed")
+}
+
+type Group = dry | dri
+type NestCount = Int where 0 <= it <= 26
+
+// A habitat with one line, which is named for its position.
+data Drawn { nest_count: NestCount, group: Group? }
+
+fn inputs_of(drawn: [Drawn], minimum: Int) -> Inputs {
+  var written = ""
+  for at, habitat in drawn {
+    written.add(" {at},{at},1,{habitat.group?.name else ""}")
+    for nest in 0..habitat.nest_count {
+      written.add(" {min((nest + at) * 7 % 25, nest * 11 % 23)}")
+    }
+  }
+
+  walked = Survey.parse(grouped_surveys.lines_csv(written))
+  Inputs {
+    survey: walked,
+    nests: nests.parse(resurveys.nests_csv(written), walked),
+    rates: rates.parse(resurveys.rates_csv, walked),
+    width: 25,
+    min_sightings: minimum,
+  }
+}
+
+test "a habitat that borrows is told what became of its group, and no other is" (drawn: [Drawn; 4])
+    with Libm = LocalLibm {} {
+  minimum = each(20, 25)
+  inputs = inputs_of(drawn, minimum)
+  results = analyze(inputs)
+  for at, habitat in drawn {
+    said = habitat_notes(inputs, results, at)
+    borrows = "it has fewer than {minimum} nests, so it uses"
+    var expected = List<Text>()
+    if habitat.nest_count < minimum and results.densities[at] is not none {
+      expected = ["{borrows} the whole survey's visibility curve"]
+      if habitat.group is some(group) {
+        if drawn.filter(other => other.group == group).sum(other => other.nest_count) < minimum {
+          expected.insert(0, "its group {group.name} has fewer than {minimum} nests")
+        } else {
+          expected = ["{borrows} the visibility curve of the group {group.name}"]
+        }
+      }
+    }
+
+    expect said.first_items(expected.size) == expected
+    expect not said[expected.size..].any(note => note.contains("group") or note.contains(borrows))
+  }
 }
