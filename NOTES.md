@@ -1,11 +1,7 @@
 # Notes
 
 ## Open questions
-- What should happen if a group has too few nests for a curve? The ticket doesn't say. Fitting one anyway
-  would let a habitat that's alone in its group break rule 4, so its habitats borrow the whole survey's,
-  with the usual note. The report doesn't say that the group was passed over.
-- What if a group has enough nests, but no curve can be fitted to them? Those that borrow from it get no
-  estimate, as a habitat does with its own nests. They don't go on to the whole survey's curve.
+None.
 
 ## Rules that always hold
 1. Every line that we walked counts toward the distance surveyed, even if we saw no nest on it.
@@ -51,6 +47,9 @@
 - A habitat with too few nests borrows its group's curve if the group has enough, and otherwise the whole
   survey's, even if it has 59 of that curve's 60 nests. If the whole survey has too few as well, there's
   no curve and no density.
+- A habitat with no estimate isn't told that its group has too few nests, since it borrows nothing.
+- If a group has enough nests, but no curve can be fitted to them, those that borrow from it get no
+  estimate. They don't go on to the whole survey's curve.
 - A group's curves use the counted nests of all its habitats, even those with curves of their own. The
   whole survey's use every counted nest, grouped or not.
 - VISIBILITY CURVES lists the habitats' own curves, then each group that's borrowed from, in the order

@@ -1098,12 +1098,19 @@ fn beside_peat(more: Str) -> Text {
   "P1,Peat,1, {small_survey_distances.map(distance => "{distance}").join(" ")} {more}"
 }
 
-test "a group with too few nests changes nothing, and nor does a blank column" with scenarios {
+test "a group with too few nests only adds its notes, and a blank column adds nothing"
+    with scenarios {
   survey = beside_peat("H1,Hill,1,Thick 0.5 1.4 2.6 3.9 0.1 0.8 S1,Scrub,1,Thick 2.2")
   with_groups(survey, () => {
-    grouped = run_command("lines nests rates {small}")
+    var grouped = run_command("lines nests rates {small}")
     expect notes_in(grouped.stdout)
       .has("Hill: it has fewer than 20 nests, so it uses the whole survey's visibility curve.")
+
+    for habitat in ["Hill", "Scrub"] {
+      note = "{habitat}: its group Thick has fewer than 20 nests.\n"
+      expect grouped.stdout.count(note) == 1
+      grouped.stdout = grouped.stdout.replace(note, "")
+    }
 
     write_file("lines", grouped_surveys.lines_csv(survey.replace("Thick", "")))
     expect run_command("lines nests rates {small}") == grouped

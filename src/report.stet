@@ -16,7 +16,7 @@ pub fn write(inputs: Inputs, results: Analysis) -> Text {
     results.population.map(counted => population(results.habitats, counted)) else "",
     notes(inputs, results),
     effort(results.habitats, results.verdicts, results.width),
-    curves(results.habitats, inputs.survey.groups, results.contests),
+    curves(results.habitats, results.groups, results.contests),
     exclusions(inputs.nests, results.verdicts),
   ]
   sections.filter(section => not section.is_empty()).join("\n")
@@ -125,7 +125,12 @@ fn habitat_notes(inputs: Inputs, results: Analysis, habitat: Int) -> List<Text> 
     contest.winner() else return ["no estimate, since no curve can be fitted to the distances"]
 
   var found = List<Text>()
-  if borrowed_curve(results.contests.samples[habitat], inputs.survey.groups) is some(curve) {
+  sample = results.contests.samples[habitat]
+  if sample is :whole_survey and results.habitats[habitat].group is some(group) {
+    found.push("its group {results.groups[group]} has fewer than {minimum} nests")
+  }
+
+  if borrowed_curve(sample, results.groups) is some(curve) {
     found.push("it has fewer than {minimum} nests, so it uses {curve}")
   }
 
