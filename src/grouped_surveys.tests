@@ -179,3 +179,19 @@ pub const mistyped_group = """
   R2,Ridge,1, 14.0 5.3
   R3,Ridge,1, 1.0 10.5 3.1
   """
+
+// Here + stands for a space, and ~ for a no-break one.
+pub const unseen_spaces = """
+  P1,Peat+swamp,1, 11.3 1.1 5.2 0.7 21.8 17.2 2.4 4.2 8.1
+  P2,Peat+swamp,1, 15.0 18.8 9.6 23.0 10.1 13.6 10.7 4.7 18.0 8.6 19.7 24.3 6.6 13.0
+  P3,Peat~swamp,1, 9.1 6.1 5.6 0.2 7.1 1.5
+  P4,Peat++swamp,1, 2.9 12.4 11.8 15.7 14.3 16.4 3.3 7.6 2.0 20.7 3.8
+  L1,Lowland,1,Dry+land 13.2 15.1 4.7 4.2 11.9
+  L2,Lowland,1,Dry+land 0.6 2.1 18.5 9.2 5.6 3.8 7.8 7.2 0.2
+  L3,Lowland,1,Dry+land 3.0 10.9 2.5 5.1
+  L4,Lowland,1,Dry+land 10.0 6.1 6.7 1.4 3.4 1.0 8.5 1.7
+  H1,Hill,1,Dry~land 6.0 7.6 9.7
+  H2,Hill,1,Dry~land
+  H3,Hill,1,Dry~land 4.7 3.6 0.5 13.4
+  H4,Hill,1,Dry~land 1.5 2.5
+  """
