@@ -1,3 +1,4 @@
+import ./areas
 import ./ideal
 import ./libm { Libm }
 import ./local_libm { LocalLibm }
@@ -183,4 +184,65 @@ test "a group is a survey of its own to those that borrow from it, and nothing t
 
     expect grouped.found_in("{at}") == expected
   }
+}
+
+table Space | text: Str {
+  plain     | " "
+  no_break  | "\u{a0}"
+  narrow    | "\u{202f}"
+  figure    | "\u{2007}"
+  tab       | "\t"
+}
+
+// Spaces to type, each run in turn.
+type Run = List<Space> where 1 <= it.size <= 3
+type Runs = List<Run> where 1 <= it.size <= 7
+
+// Puts a run in place of each space, and at both ends of each cell.
+fn respaced(file: Str, runs: Runs) -> Text {
+  var text = ""
+  for at, piece in " {file.replace(",", " , ").replace("\n", " \n ")} ".split(' ').list() {
+    if at > 0 {
+      text.add(runs[at % runs.size].map(space => space.text).join(""))
+    }
+
+    text.add(piece)
+  }
+
+  text
+}
+
+// Reads four files that have a space in every kind of name, as `typed` spells them.
+fn inputs_typed(typed: fn(Str) -> Text) -> Inputs {
+  walked = Survey.parse(typed("""
+    line,habitat,length_km,curve_group
+    P 1,Peat swamp,1,Wet land
+    P 2,Peat swamp,2,Wet land
+    P2,Peatswamp,3,Wetland
+    R 1,River bank,4,Wet land
+    """))
+  rows = "nest,line,distance_m,exclude\nn 1,P 1,3,\nn 1,P 1,3,\nn1,P2,4,\nn 2,R 1,5,\nn 3,P 2,6,"
+  Inputs {
+    survey: walked,
+    nests: nests.parse(typed(rows), walked),
+    rates: rates.parse(typed("{rates_csv}\ndays_to_decay,Peat swamp,365,70"), walked),
+    areas_km2: areas.parse(
+      typed("habitat,area_km2\nRiver bank,1\nPeatswamp,2\nPeat swamp,3"),
+      walked,
+    ),
+    width: 25,
+    min_sightings: 60,
+  }
+}
+
+test "any spaces in any name or heading are read as plain ones are" (runs: Runs) {
+  plain = inputs_typed(file => Text(file))
+  spaced = inputs_typed(file => respaced(file, runs))
+  expect spaced.survey.lines == plain.survey.lines
+  expect spaced.rates.map(own => own.measurements) == plain.rates.map(own => own.measurements)
+  expect spaced.areas_km2 == plain.areas_km2
+
+  results = analyze(spaced)
+  expect results.verdicts == analyze(plain).verdicts
+  expect results.habitats.map(habitat => habitat.group) == [0, 1, 0]
 }
