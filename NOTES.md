@@ -32,7 +32,8 @@ None.
   a row that has nothing but one of README.md's words for "no" under `exclude`.
 - A cell may have line breaks. But if that makes two lines that each have enough commas to be a row,
   the run stops, since stray quotes may have joined them.
-- Names match whatever their case or surrounding spaces. Lengths and distances round to a millimetre.
+- In a name or a heading, a tab or a line break counts as a space too.
+- Lengths and distances round to a millimetre.
 - A nest with a blank distance or an unknown line is excluded, with a warning that density may be low.
 - A number that's unreadable, negative or physically absurd stops the run, as does a line, rate or
   area that's given twice, missing for a habitat, or given for a habitat that has no lines.

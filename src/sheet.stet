@@ -8,7 +8,10 @@ pub data Mistake { row: Int?, message: Text }
 // What a name is compared by, so that "Peat swamp" and "peat Swamp " are one habitat.
 pub type NameKey = distinct Text
 
-pub fn key_of(name: Str) -> NameKey { NameKey(unicode.name_key(name)) }
+pub fn key_of(name: Str) -> NameKey { NameKey(unicode.name_key(single_spaced(name))) }
+
+// Nobody can see a no-break space, or a space too many, so neither may tell two names apart.
+fn single_spaced(text: Str) -> Text { unicode.words(text).join(" ") }
 
 pub type Row { pub readonly number: Int, cells: Map<Text, Text> }
 
@@ -73,7 +76,7 @@ fn next_filled_row(edit reader: csv.Reader) -> Bool {
 }
 
 fn find_column(headings: [Text], column: Str) -> Size? {
-  names = headings.map(heading => heading.trim().lower_ascii())
+  names = headings.map(heading => single_spaced(heading).lower_ascii())
   if names.count(name => name == column) > 1 {
     fail Mistake { row: none, message: "two columns are named {column}" }
   }

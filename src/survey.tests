@@ -61,3 +61,16 @@ test "the column of groups can't be given twice" {
     message: "two columns are named curve_group",
   }
 }
+
+test "a name keeps the spaces that it was first spelled with" {
+  rows = "A,\u{a0}Peat\u{a0} swamp,1,Wet  land\nB,Peat swamp,1,Wet land\n"
+  survey = Survey.parse(grouped_header + rows)
+  expect survey.habitats == ["Peat\u{a0} swamp"] and survey.groups == ["Wet  land"]
+}
+
+test "a heading is given twice even if one has a no-break space" {
+  expect Survey.parse("habitat\u{a0},{header}Hill,A,Peat,1\n") fails Mistake {
+    row: none,
+    message: "two columns are named habitat",
+  }
+}
