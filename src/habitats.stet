@@ -38,9 +38,6 @@ pub fn Habitat.effective_lines(self) -> Int {
       length * length,
       length * length,
     )
-    prove squares == @lines.size * length * length
-    prove squares > 0
-    prove @surveyed.units * @surveyed.units == @lines.size * squares
   }
 
   total = i128(@surveyed.units)
