@@ -96,5 +96,4 @@ None.
     with their fewest degrees of freedom.
   - Each study of a rate, known by its rate, estimate and se in either file: its cv times the difference
     between the total w and the total v that use it.
-- Overall's range is stretched for each habitat whose own is, by that habitat's q to the power (w + v)/2.
-  Overall gets no line of its own under the table.
+- Overall's range is stretched with each habitat's q to the power (w + v)/2, and gets no line under the table.
