@@ -1,10 +1,10 @@
 import ./analysis { Inputs, analyze }
-import ./grouped_surveys
 import ./libm { Libm }
 import ./local_libm { LocalLibm }
 import ./nests { Metres }
 import ./rates
-import ./resurveys
+import ./notation
+import ./samples
 import ./special
 import ./survey { Survey }
 import ./uncertainty { Margin, Source }
@@ -47,7 +47,7 @@ fn inputs_of(lines_csv: Str, written: Str, rates_csv: Str) -> Inputs {
   walked = Survey.parse(lines_csv)
   Inputs {
     survey: walked,
-    nests: nests.parse(resurveys.nests_csv(written), walked),
+    nests: nests.parse(notation.nests_csv(written), walked),
     rates: rates.parse(rates_csv, walked),
     width: 25,
     min_sightings: 20,
@@ -55,7 +55,7 @@ fn inputs_of(lines_csv: Str, written: Str, rates_csv: Str) -> Inputs {
 }
 
 fn analysis_of(written: Str, rates_csv: Str) -> Analysis {
-  analyze(inputs_of(resurveys.lines_csv(written), written, rates_csv))
+  analyze(inputs_of(notation.lines_csv(written), written, rates_csv))
 }
 
 table opposite(trend: Trend) -> Trend {
@@ -68,19 +68,19 @@ test "swapping the surveys swaps a trend that's at the very edge of unclear"
     with Libm = LocalLibm {} {
   // In the last two, peat borrows a curve that's narrower or wider than today's, which is its own.
   earlier_surveys: List<Text> = [
-    resurveys.peat_earlier,
-    resurveys.six_lines,
-    "{resurveys.too_few_nests} {resurveys.hill_of_sixty}",
-    "{resurveys.too_few_nests} H1,Hill,1 24 22 20 18 16 14 12 3",
+    samples.peat_earlier,
+    samples.six_lines,
+    "{samples.too_few_nests} {samples.hill_of_sixty}",
+    "{samples.too_few_nests} H1,Hill,1 24 22 20 18 16 14 12 3",
   ]
-  earlier = analysis_of(each(earlier_surveys), resurveys.rates_csv)
-  written = each(resurveys.peat_now, resurveys.three_lines_kept)
+  earlier = analysis_of(each(earlier_surveys), notation.rates_csv)
+  written = each(samples.peat_now, samples.three_lines_kept)
 
   // This closes in on two neighbouring floats for today's decay time.
   var unclear_days = 50.0, fell_days = 5000.0
   for _ in 0..60 {
     days = (unclear_days + fell_days) / 2.0
-    now = analysis_of(written, resurveys.rates_csv.replace("250,35", "{days},10"))
+    now = analysis_of(written, notation.rates_csv.replace("250,35", "{days},10"))
     trend = compare(earlier, now, none).by_habitat[0].trend()
     expect compare(now, earlier, none).by_habitat[0].trend() == opposite(trend)
     if trend == :fell { fell_days = days } else { unclear_days = days }
@@ -131,7 +131,7 @@ type Walks = List<Walk> where 4 <= it.size <= 9
 
 // Each forest also gets `stubs` lines of one metre, with no nests.
 fn Drawn.analyze(self, stubs: Size = 0) -> Analysis {
-  var written = "", rates_csv: Text = resurveys.rates_csv, count = 0
+  var written = "", rates_csv: Text = notation.rates_csv, count = 0
   for at, walk in @walks {
     written.add(" {@first_line + at},{walk.forest.name},{walk.km},{@groups[Int(walk.forest)].cell}")
     for _ in 0..walk.nest_count {
@@ -146,7 +146,7 @@ fn Drawn.analyze(self, stubs: Size = 0) -> Analysis {
     for stub in 0..stubs { written.add(" {forest.name}{stub},{forest.name},0.001,") }
   }
 
-  inputs = inputs_of(grouped_surveys.lines_csv(written), written, rates_csv)
+  inputs = inputs_of(notation.lines_csv(written), written, rates_csv)
   analyze(Inputs { ..inputs, width: Metres(@width) })
 }
 
@@ -186,7 +186,7 @@ fn analyze_unchanged(habitats: [Unchanged; 3], groups: [Group; 3]) -> Analysis {
     }
   }
 
-  inputs = inputs_of(grouped_surveys.lines_csv(written), written, resurveys.rates_csv)
+  inputs = inputs_of(notation.lines_csv(written), written, notation.rates_csv)
   analyze(Inputs { ..inputs, min_sightings: 33 })
 }
 

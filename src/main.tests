@@ -1,7 +1,7 @@
 // These tests run the real main on a simulated machine.
 import server/scenarios { CommandResult, run_command, write_file }
-import ./grouped_surveys
-import ./resurveys
+import ./notation { in_group }
+import ./samples
 
 const lines_csv = "line,habitat,length_km\nP1,Peat,1\nP2,Peat,1.5\nH1,Hill,2\nH2,Hill,1\n"
 const nests_header = "nest,line,distance_m,exclude\n"
@@ -561,11 +561,11 @@ const both_surveys = "lines nests rates --earlier-lines old-lines --earlier-nest
 
 fn with_surveys(earlier: Str, now: Str, scene: fn()) {
   with_tool(() => {
-    write_file("old-lines", resurveys.lines_csv(earlier))
-    write_file("old-nests", resurveys.nests_csv(earlier))
-    write_file("lines", resurveys.lines_csv(now))
-    write_file("nests", resurveys.nests_csv(now))
-    write_file("rates", resurveys.rates_csv)
+    write_file("old-lines", notation.lines_csv(earlier))
+    write_file("old-nests", notation.nests_csv(earlier))
+    write_file("lines", notation.lines_csv(now))
+    write_file("nests", notation.nests_csv(now))
+    write_file("rates", notation.rates_csv)
     scene()
   })
 }
@@ -597,8 +597,8 @@ test "an earlier survey needs both its lines and its nests" with scenarios {
 
 test "a mistake in any file of either survey stops the run, and names that file" with scenarios {
   file = each("lines", "nests", "rates", "old-lines", "old-nests", "old-rates")
-  with_surveys(resurveys.peat_earlier, resurveys.peat_now, () => {
-    write_file("old-rates", resurveys.rates_csv)
+  with_surveys(samples.peat_earlier, samples.peat_now, () => {
+    write_file("old-rates", notation.rates_csv)
     write_file(file, "line,habitat,length_km,nest,distance_m,exclude,rate,estimate,se\nx\n")
     expect run_command("{both_surveys} --earlier-rates old-rates")
       == refusal("{file}, row 2: it has 1 cell, and not 9")
@@ -606,7 +606,7 @@ test "a mistake in any file of either survey stops the run, and names that file"
 }
 
 test "both reports are printed, with exit code 1, if either survey has no estimate" with scenarios {
-  surveys: List<Text> = [resurveys.too_few_nests, resurveys.peat_now]
+  surveys: List<Text> = [samples.too_few_nests, samples.peat_now]
   first = each(0, 1)
   with_surveys(surveys[first], surveys[1 - first], () => {
     ran = run_command("{both_surveys} {small}")
@@ -618,13 +618,13 @@ const burnt_decay = "days_to_decay,Burnt,150,30\n"
 const ridge_decay = "days_to_decay,Ridge,200,30\n"
 
 test "rates that serve both surveys may name a habitat that only one has" with scenarios {
-  with_surveys(resurveys.burnt_and_peat, resurveys.peat_and_ridge, () => {
+  with_surveys(samples.burnt_and_peat, samples.peat_and_ridge, () => {
     write_file("areas", "habitat,area_km2\nPeat,400\nRidge,50\n")
-    write_file("rates", resurveys.rates_csv + burnt_decay + ridge_decay)
+    write_file("rates", notation.rates_csv + burnt_decay + ridge_decay)
     ran = run_command("{both_surveys} {small} --areas areas")
 
-    write_file("rates", resurveys.rates_csv + ridge_decay)
-    write_file("old-rates", resurveys.rates_csv + burnt_decay)
+    write_file("rates", notation.rates_csv + ridge_decay)
+    write_file("old-rates", notation.rates_csv + burnt_decay)
     expect ran == comparison_of(reports_alone("{small} --areas areas", "old-rates"), """
       CHANGE IN ORANGUTANS PER KM²
       Habitat  Earlier   Now  Ratio     95% range  Trend    Largest uncertainty
@@ -637,8 +637,8 @@ test "rates that serve both surveys may name a habitat that only one has" with s
 }
 
 test "rates that serve both surveys are checked for the earlier one's habitats too" with scenarios {
-  with_surveys(resurveys.burnt_and_peat, resurveys.peat_and_ridge, () => {
-    usual = resurveys.rates_csv.replace(",,250", ",Peat,250") + ridge_decay
+  with_surveys(samples.burnt_and_peat, samples.peat_and_ridge, () => {
+    usual = notation.rates_csv.replace(",,250", ",Peat,250") + ridge_decay
     for (rows, message) in [
       ("", "rates: there's no days_to_decay for Burnt"),
       ("days_to_decay,Heath,150,30", "rates, row 6: no line is in the habitat Heath"),
@@ -655,23 +655,23 @@ test "rates that serve both surveys are checked for the earlier one's habitats t
 }
 
 test "a file that serves one survey can't name the other's habitats" with scenarios {
-  with_surveys(resurveys.burnt_and_peat, resurveys.peat_and_ridge, () => {
+  with_surveys(samples.burnt_and_peat, samples.peat_and_ridge, () => {
     write_file("areas", "habitat,area_km2\nPeat,400\nRidge,50\nBurnt,9\n")
     expect run_command("{both_surveys} --areas areas")
       == refusal("areas, row 4: no line is in the habitat Burnt")
 
-    write_file("old-rates", resurveys.rates_csv + ridge_decay)
+    write_file("old-rates", notation.rates_csv + ridge_decay)
     expect run_command("{both_surveys} --earlier-rates old-rates")
       == refusal("old-rates, row 5: no line is in the habitat Ridge")
 
-    write_file("rates", resurveys.rates_csv + burnt_decay)
+    write_file("rates", notation.rates_csv + burnt_decay)
     expect run_command("{both_surveys} --earlier-rates old-rates")
       == refusal("rates, row 5: no line is in the habitat Burnt")
   })
 }
 
 test "a survey with no estimate shows no trend" with scenarios {
-  with_surveys(resurveys.too_few_nests, resurveys.peat_now, () => {
+  with_surveys(samples.too_few_nests, samples.peat_now, () => {
     expect run_command("{both_surveys} {small}").stdout
       == comparison_of(reports_alone(), """
         CHANGE IN ORANGUTANS PER KM²
@@ -698,7 +698,7 @@ test "Overall weights each survey's densities by today's areas" with scenarios {
 }
 
 test "a fall shows although the two densities' ranges overlap" with scenarios {
-  with_surveys(resurveys.peat_earlier, resurveys.peat_now, () => {
+  with_surveys(samples.peat_earlier, samples.peat_now, () => {
     expect run_command("{both_surveys} {small}") == comparison_of(reports_alone(), """
       CHANGE IN ORANGUTANS PER KM²
       Habitat  Earlier   Now  Ratio     95% range  Trend  Largest uncertainty
@@ -709,12 +709,12 @@ test "a fall shows although the two densities' ranges overlap" with scenarios {
 
 test "a rate cancels if it's copied into the earlier file, but not if it has changed"
     with scenarios {
-  with_surveys(resurveys.peat_earlier, resurveys.peat_now, () => {
+  with_surveys(samples.peat_earlier, samples.peat_now, () => {
     command = "{both_surveys} {small} --earlier-rates old-rates"
-    write_file("old-rates", resurveys.rates_csv.replace(",,250,35", ",Peat,250.0,35.0"))
+    write_file("old-rates", notation.rates_csv.replace(",,250,35", ",Peat,250.0,35.0"))
     expect run_command(command) == run_command("{both_surveys} {small}")
 
-    write_file("old-rates", resurveys.rates_csv.replace("250,35", "320,110"))
+    write_file("old-rates", notation.rates_csv.replace("250,35", "320,110"))
     expect run_command(command) == comparison_of(reports_alone(small, "old-rates"), """
       CHANGE IN ORANGUTANS PER KM²
       Habitat  Earlier   Now  Ratio     95% range  Trend    Largest uncertainty
@@ -724,11 +724,8 @@ test "a rate cancels if it's copied into the earlier file, but not if it has cha
 }
 
 test "lines match by name, and each survey has its own strip and exclusions" with scenarios {
-  with_surveys(resurveys.six_lines, resurveys.three_lines_kept, () => {
-    write_file(
-      "old-nests",
-      resurveys.nests_csv(resurveys.six_lines) + "x1,P1,3,squirrel\nx2,P7,4,\n",
-    )
+  with_surveys(samples.six_lines, samples.three_lines_kept, () => {
+    write_file("old-nests", notation.nests_csv(samples.six_lines) + "x1,P1,3,squirrel\nx2,P7,4,\n")
     options = "--min-sightings 20"
     expect run_command("{both_surveys} {options}") == comparison_of(reports_alone(options), """
       CHANGE IN ORANGUTANS PER KM²
@@ -739,8 +736,8 @@ test "lines match by name, and each survey has its own strip and exclusions" wit
 }
 
 test "Overall follows the habitat that has most of the orangutans" with scenarios {
-  with_surveys(resurveys.hill_and_peat, resurveys.peat_and_hill, () => {
-    write_file("rates", resurveys.rates_csv + "days_to_decay,Peat,365,70\n")
+  with_surveys(samples.hill_and_peat, samples.peat_and_hill, () => {
+    write_file("rates", notation.rates_csv + "days_to_decay,Peat,365,70\n")
     write_file("areas", "habitat,area_km2\nPeat,400\nHill,40\n")
     options = "{small} --areas areas"
     expect run_command("{both_surveys} {options}") == comparison_of(reports_alone(options), """
@@ -755,7 +752,7 @@ test "Overall follows the habitat that has most of the orangutans" with scenario
 }
 
 test "a ratio has no range with no nests or one line, and then nor has Overall" with scenarios {
-  with_surveys(resurveys.before_fire, resurveys.after_fire, () => {
+  with_surveys(samples.before_fire, samples.after_fire, () => {
     write_file("areas", "habitat,area_km2\nPeat,400\nBurnt,100\nRegrown,30\nEmpty,20\nSingle,10\n")
     options = "{small} --areas areas"
     expect run_command("{both_surveys} {options}") == comparison_of(reports_alone(options), """
@@ -773,16 +770,16 @@ test "a ratio has no range with no nests or one line, and then nor has Overall" 
 
 fn with_groups(survey: Str, scene: fn()) {
   with_tool(() => {
-    write_file("lines", grouped_surveys.lines_csv(survey))
-    write_file("nests", resurveys.nests_csv(survey))
-    write_file("rates", resurveys.rates_csv)
+    write_file("lines", notation.lines_csv(survey))
+    write_file("nests", notation.nests_csv(survey))
+    write_file("rates", notation.rates_csv)
     scene()
   })
 }
 
 test "a sparse habitat borrows its group's curve, and isn't checked against the whole survey"
     with scenarios {
-  with_groups(grouped_surveys.thick_hill, () => {
+  with_groups(samples.thick_hill, () => {
     expect run_command("lines nests rates --width 25") == success("""
       DENSITY PER KM²
       Habitat  Nests  Orangutans     95% range  Largest uncertainty
@@ -822,9 +819,9 @@ test "a sparse habitat borrows its group's curve, and isn't checked against the 
 
 test "a group's curve is on the survey's strip, and is checked against its borrower's nests"
     with scenarios {
-  with_groups(grouped_surveys.farther_hill, () => {
+  with_groups(samples.farther_hill, () => {
     more = "x1,H1,2,squirrel\nx2,S2,41,\n"
-    write_file("nests", resurveys.nests_csv(grouped_surveys.farther_hill) + more)
+    write_file("nests", notation.nests_csv(samples.farther_hill) + more)
     expect run_command("lines nests rates --min-sightings 20") == success("""
       DENSITY PER KM²
       Habitat  Nests  Orangutans     95% range  Largest uncertainty
@@ -858,9 +855,9 @@ test "a group's curve is on the survey's strip, and is checked against its borro
 
       EXCLUDED NESTS
       Row  Nest  Reason
-       14  n13   outside the strip, at 22.4 m
-       22  n21   outside the strip, at 24.1 m
-       79  n78   outside the strip, at 22.8 m
+       14  p13   outside the strip, at 22.4 m
+       22  p21   outside the strip, at 24.1 m
+       79  h2    outside the strip, at 22.8 m
        90  x1    excluded by the team: squirrel
        91  x2    outside the strip, at 41 m
 
@@ -870,11 +867,8 @@ test "a group's curve is on the survey's strip, and is checked against its borro
 
 test "sparse habitats can make a curve between them, and the whole survey's comes last"
     with scenarios {
-  with_groups(grouped_surveys.sparse_pair, () => {
-    write_file(
-      "lines",
-      grouped_surveys.lines_csv(grouped_surveys.sparse_pair).replace("thick", " thick "),
-    )
+  with_groups(samples.sparse_pair, () => {
+    write_file("lines", notation.lines_csv(samples.sparse_pair).replace("thick", " thick "))
     expect run_command("lines nests rates {small}") == success("""
       DENSITY PER KM²
       Habitat  Nests  Orangutans     95% range  Largest uncertainty
@@ -917,7 +911,7 @@ test "sparse habitats can make a curve between them, and the whole survey's come
 }
 
 test "groups are listed in the order that they're first named" with scenarios {
-  with_groups(grouped_surveys.two_groups, () => {
+  with_groups(samples.two_groups, () => {
     expect run_command("lines nests rates {small}") == success("""
       DENSITY PER KM²
       Habitat  Nests  Orangutans     95% range  Largest uncertainty
@@ -965,48 +959,51 @@ test "groups are listed in the order that they're first named" with scenarios {
 }
 
 test "a group that nobody borrows from isn't listed" with scenarios {
-  with_groups(grouped_surveys.unused_groups, () => {
-    expect run_command("lines nests rates {small}") == success("""
-      DENSITY PER KM²
-      Habitat  Nests  Orangutans     95% range  Largest uncertainty
-      Peat       283        1.10  0.63 to 1.94  nest counts on the lines (37%)
-      Swamp      328        1.28  0.66 to 2.50  nest counts on the lines (35%)
-      Ridge       70        0.27  0.07 to 1.09  nest counts on the lines (83%)
+  with_groups(
+    "{in_group("Open", samples.clear_peat)} {in_group("Thick", samples.swamp)} {samples.ridge}",
+    () => {
+      expect run_command("lines nests rates {small}") == success("""
+        DENSITY PER KM²
+        Habitat  Nests  Orangutans     95% range  Largest uncertainty
+        Peat       283        1.10  0.63 to 1.94  nest counts on the lines (37%)
+        Swamp      328        1.28  0.66 to 2.50  nest counts on the lines (35%)
+        Ridge       70        0.27  0.07 to 1.09  nest counts on the lines (83%)
 
-      NOTES
-      Ridge: it has fewer than 20 nests, so it uses the whole survey's visibility curve.
+        NOTES
+        Ridge: it has fewer than 20 nests, so it uses the whole survey's visibility curve.
 
-      SURVEY
-      Nest records: 72 (72 counted, 0 excluded)
-      Strip: 25 m on each side of the line
-      Habitat  Lines  With no nests     km  Nests
-      Peat         4              0  4.000     40
-      Swamp        4              0  4.000     26
-      Ridge        3              0  3.000      6
+        SURVEY
+        Nest records: 72 (72 counted, 0 excluded)
+        Strip: 25 m on each side of the line
+        Habitat  Lines  With no nests     km  Nests
+        Peat         4              0  4.000     40
+        Swamp        4              0  4.000     26
+        Ridge        3              0  3.000      6
 
-      VISIBILITY CURVES
-      Fitted to     Nests  Curve          AIC  Support  Nests seen
-      Peat             40  half-normal   -2.4      43%         71%  chosen
-      Peat             40  hazard-rate   -0.3      15%         75%
-      Peat             40  cosine        -2.3      41%         68%
-      Swamp            26  half-normal  -20.5      55%         40%  chosen
-      Swamp            26  hazard-rate  -17.8      14%         46%
-      Swamp            26  cosine       -19.4      31%         50%
-      Whole survey     72  half-normal  -19.4      43%         57%  chosen
-      Whole survey     72  hazard-rate  -17.3      15%         58%
-      Whole survey     72  cosine       -19.4      42%         58%
+        VISIBILITY CURVES
+        Fitted to     Nests  Curve          AIC  Support  Nests seen
+        Peat             40  half-normal   -2.4      43%         71%  chosen
+        Peat             40  hazard-rate   -0.3      15%         75%
+        Peat             40  cosine        -2.3      41%         68%
+        Swamp            26  half-normal  -20.5      55%         40%  chosen
+        Swamp            26  hazard-rate  -17.8      14%         46%
+        Swamp            26  cosine       -19.4      31%         50%
+        Whole survey     72  half-normal  -19.4      43%         57%  chosen
+        Whole survey     72  hazard-rate  -17.3      15%         58%
+        Whole survey     72  cosine       -19.4      42%         58%
 
-      EXCLUDED NESTS
-      None.
+        EXCLUDED NESTS
+        None.
 
-      """)
-  })
+        """)
+    },
+  )
 }
 
 test "each survey of a comparison has its own groups" with scenarios {
-  with_groups(grouped_surveys.hill_now, () => {
-    write_file("old-lines", resurveys.lines_csv(grouped_surveys.hill_earlier))
-    write_file("old-nests", resurveys.nests_csv(grouped_surveys.hill_earlier))
+  with_groups(samples.hill_now, () => {
+    write_file("old-lines", notation.lines_csv(samples.hill_earlier))
+    write_file("old-nests", notation.nests_csv(samples.hill_earlier))
     expect run_command("{both_surveys} {small}") == success("""
       CHANGE IN ORANGUTANS PER KM²
       Habitat  Earlier   Now  Ratio     95% range  Trend    Largest uncertainty
@@ -1087,10 +1084,13 @@ test "each survey of a comparison has its own groups" with scenarios {
 
 test "a habitat in two groups stops the run at the first row that disagrees" with scenarios {
   hill = "H1,Hill,1,Thick 6.0 H2,Hill,1, H3,Hill,1,Open 4.7 H4,Hill,1,Open 1.5"
-  with_groups("{grouped_surveys.unused_groups.cut_text("R1").0} {hill}", () => {
-    expect run_command("lines nests rates {small}")
-      == refusal("lines, row 12: Hill can't be in both the groups Thick and Open")
-  })
+  with_groups(
+    "{in_group("Open", samples.clear_peat)} {in_group("Thick", samples.swamp)} {hill}",
+    () => {
+      expect run_command("lines nests rates {small}")
+        == refusal("lines, row 12: Hill can't be in both the groups Thick and Open")
+    },
+  )
 }
 
 // The small survey's peat, in no group, and then these lines and nests.
@@ -1112,9 +1112,9 @@ test "a group with too few nests only adds its notes, and a blank column adds no
       grouped.stdout = grouped.stdout.replace(note, "")
     }
 
-    write_file("lines", grouped_surveys.lines_csv(survey.replace("Thick", "")))
+    write_file("lines", notation.lines_csv(survey.replace("Thick", "")))
     expect run_command("lines nests rates {small}") == grouped
-    write_file("lines", resurveys.lines_csv(survey.replace(",Thick", "").replace(", ", " ")))
+    write_file("lines", notation.lines_csv(survey.replace(",Thick", "").replace(", ", " ")))
     expect run_command("lines nests rates {small}") == grouped
   })
 }
@@ -1143,7 +1143,7 @@ test "a group's name can't break a note in two" with scenarios {
 }
 
 test "eighty metres of empty lines don't turn unclear into fell" with scenarios {
-  with_surveys(resurveys.long_lines_earlier, resurveys.long_lines_now, () => {
+  with_surveys(samples.long_lines_earlier, samples.long_lines_now, () => {
     expect run_command("{both_surveys} --width 25") == success("""
       CHANGE IN ORANGUTANS PER KM²
       Habitat  Earlier   Now  Ratio     95% range  Trend    Largest uncertainty
@@ -1194,7 +1194,7 @@ test "eighty metres of empty lines don't turn unclear into fell" with scenarios 
 }
 
 test "lines that count as one give no range, and the notes say why" with scenarios {
-  with_surveys("", resurveys.unequal_lines, () => {
+  with_surveys("", samples.unequal_lines, () => {
     expect run_command("lines nests rates {small}") == success("""
       DENSITY PER KM²
       Habitat  Nests  Orangutans     95% range  Largest uncertainty
@@ -1240,8 +1240,8 @@ test "lines that count as one give no range, and the notes say why" with scenari
 
 test "one nest fewer, which makes a habitat borrow, isn't a fall" with scenarios {
   set_time_limit(120s)
-  earlier = "{resurveys.open_forest} {resurveys.hill_of_sixty}"
-  with_surveys(earlier, "{resurveys.open_forest} {resurveys.hill_of_fifty_nine}", () => {
+  earlier = "{samples.open_forest} {samples.hill_of_sixty}"
+  with_surveys(earlier, "{samples.open_forest} {samples.hill_of_fifty_nine}", () => {
     expect run_command("{both_surveys} --width 25") == success("""
       CHANGE IN ORANGUTANS PER KM²
       Habitat  Earlier   Now  Ratio     95% range  Trend    Largest uncertainty
@@ -1309,11 +1309,11 @@ test "one nest fewer, which makes a habitat borrow, isn't a fall" with scenarios
 
 test "each change of source stretches Overall too, and a real fall still shows" with scenarios {
   set_time_limit(120s)
-  unburnt = grouped_surveys.unburnt_habitats
-  earlier = grouped_surveys.without_groups("{unburnt} {grouped_surveys.burnt_earlier}")
-  with_groups("{unburnt} {grouped_surveys.burnt_now}", () => {
-    write_file("old-lines", resurveys.lines_csv(earlier))
-    write_file("old-nests", resurveys.nests_csv(earlier))
+  thick = "{samples.thick_swamp} {samples.unburnt_hill}"
+  earlier = "{samples.unburnt_open} {thick} {samples.burnt_earlier}"
+  with_groups("{samples.unburnt_open} {in_group("Thick", thick)} {samples.burnt_now}", () => {
+    write_file("old-lines", notation.lines_csv(earlier))
+    write_file("old-nests", notation.nests_csv(earlier))
     write_file("areas", "habitat,area_km2\nOpen,100\nSwamp,80\nHill,150\nBurnt,60\n")
     expect run_command("{both_surveys} {small} --areas areas") == success("""
       CHANGE IN ORANGUTANS PER KM²
@@ -1424,8 +1424,8 @@ test "a habitat's first note says if the team excluded over a third of its recor
     s2,S1,14.8,no s3,S1,2.7, s4,S2,11.5, s5,S2,19.9, s6,S3,,0.9 s7,S3,,8.9 s8,S3,,4.6
     """
   lines = lines_in("Lowland", 3) + lines_in("Hill", 3) + lines_in("Scrub", 3)
-  with_surveys("", "{resurveys.open_peat} {lines}", () => {
-    write_file("nests", resurveys.nests_csv(resurveys.open_peat) + rows.words().list().join("\n"))
+  with_surveys("", "{samples.open_peat} {lines}", () => {
+    write_file("nests", notation.nests_csv(samples.open_peat) + rows.words().list().join("\n"))
     expect run_command("lines nests rates {small}") == success("""
       DENSITY PER KM²
       Habitat  Nests  Orangutans     95% range  Largest uncertainty
@@ -1484,7 +1484,7 @@ test "a habitat's first note says if the team excluded over a third of its recor
 }
 
 test "a group that's passed over, as a mistyped one is, is named in the notes" with scenarios {
-  with_groups(grouped_surveys.mistyped_group, () => {
+  with_groups(samples.mistyped_group, () => {
     expect run_command("lines nests rates {small}") == success("""
       DENSITY PER KM²
       Habitat  Nests  Orangutans     95% range  Largest uncertainty
@@ -1533,9 +1533,24 @@ test "a group that's passed over, as a mistyped one is, is named in the notes" w
 }
 
 test "spaces that can't be seen don't split a habitat or a group, or hide a column" with scenarios {
-  with_groups(grouped_surveys.unseen_spaces, () => {
-    lines = grouped_surveys.lines_csv(grouped_surveys.unseen_spaces).replace("_group", "_group~")
-    write_file("lines", lines.replace("+", " ").replace("~", "\u{a0}"))
+  // Here ~ stands for a no-break space.
+  lines = """
+    line,habitat,length_km,curve_group~
+    P1,Peat swamp,1,
+    P2,Peat swamp,1,
+    P3,Peat~swamp,1,
+    P4,Peat  swamp,1,
+    S1,Lowland,1,Dry land
+    S2,Lowland,1,Dry land
+    S3,Lowland,1,Dry land
+    S4,Lowland,1,Dry land
+    H1,Hill,1,Dry~land
+    H2,Hill,1,Dry~land
+    H3,Hill,1,Dry~land
+    H4,Hill,1,Dry~land
+    """
+  with_groups("{samples.clear_peat} {samples.swamp} {samples.hill_of_nine}", () => {
+    write_file("lines", lines.replace("~", "\u{a0}"))
     expect run_command("lines nests rates {small}") == success("""
       DENSITY PER KM²
       Habitat     Nests  Orangutans     95% range  Largest uncertainty

@@ -1,10 +1,9 @@
 import ./analysis { analyze }
-import ./grouped_surveys
 import ./libm { Libm }
 import ./local_libm { LocalLibm }
 import ./nests
 import ./rates
-import ./resurveys
+import ./notation
 import ./survey { Survey }
 import ./uncertainty { Margin }
 
@@ -77,11 +76,11 @@ fn inputs_of(drawn: [Drawn], minimum: Int) -> Inputs {
     }
   }
 
-  walked = Survey.parse(grouped_surveys.lines_csv(written))
+  walked = Survey.parse(notation.lines_csv(written))
   Inputs {
     survey: walked,
-    nests: nests.parse(resurveys.nests_csv(written), walked),
-    rates: rates.parse(resurveys.rates_csv, walked),
+    nests: nests.parse(notation.nests_csv(written), walked),
+    rates: rates.parse(notation.rates_csv, walked),
     width: 25,
     min_sightings: minimum,
   }
