@@ -2,6 +2,7 @@ import ./areas
 import ./ideal
 import ./libm { Libm }
 import ./local_libm { LocalLibm }
+import ./notation { inputs_from_files, inputs_of, nth_distance }
 import ./uncertainty { Range }
 
 // Each orangutan has 180 nests standing.
@@ -14,27 +15,18 @@ const rates_csv = """
 
 // Makes a survey of 1 km lines from each one's habitat and count of nests. The strip is 25 m on
 // each side, and 49.5% of its nests were seen.
-fn inputs_for(lines: [(Str, Size)]) -> Inputs {
-  var lines_csv = "line,habitat,length_km\n", nests_csv = "nest,line,distance_m,exclude\n"
+fn ideal_inputs(lines: [(Str, Size)], rates_file: Str = rates_csv) -> Inputs {
+  var written = ""
   for line, (habitat, count) in lines {
-    lines_csv.add("{line},{habitat},1\n")
-    for nest, x in ideal.distances(count, ideal.half_normal) {
-      nests_csv.add("{line}-{nest},{line},{25.0 * x},\n")
-    }
+    written.add(" {line},{habitat},1")
+    for x in ideal.distances(count, ideal.half_normal) { written.add(" {25.0 * x}") }
   }
 
-  walked = Survey.parse(lines_csv)
-  Inputs {
-    survey: walked,
-    nests: nests.parse(nests_csv, walked),
-    rates: rates.parse(rates_csv, walked),
-    width: 25,
-    min_sightings: 60,
-  }
+  Inputs { ..inputs_of(written, rates_file), min_sightings: 60 }
 }
 
 fn first_density(lines: [(Str, Size)]) -> Density {
-  analyze(inputs_for(lines)).densities[0] else panic("there's no curve")
+  analyze(ideal_inputs(lines)).densities[0] else panic("there's no curve")
 }
 
 test "density allows for missed nests and for how long a nest lasts" {
@@ -54,7 +46,7 @@ test "a habitat that borrows a curve doesn't borrow nests" {
 }
 
 test "a survey with too few nests has no density" {
-  expect analyze(inputs_for([("Peat", each(0, 59))])).densities == [none]
+  expect analyze(ideal_inputs([("Peat", each(0, 59))])).densities == [none]
 }
 
 fn first_range(lines: [(Str, Size)]) -> Range {
@@ -87,7 +79,7 @@ test "one line gives a density but no range" {
 
 test "the total is density times area, and allows for a large habitat where no nest was seen" {
   lines: List<(Str, Size)> = [("Peat", 45), ("Peat", 40), ("Peat", 50), ("Hill", 0), ("Hill", 0)]
-  results = analyze(Inputs { ..inputs_for(lines), areas_km2: [10.0, 5000.0] })
+  results = analyze(Inputs { ..ideal_inputs(lines), areas_km2: [10.0, 5000.0] })
   peat = results.densities[0] else panic("there's no curve")
   total = results.population?.total else panic("there's no total")
   range = total.range() else panic("there's no range")
@@ -98,14 +90,8 @@ test "the total is density times area, and allows for a large habitat where no n
 // The total's range for three habitats, with these rows for the decay time.
 fn total_with_decay(rows: Str) -> Range {
   lines: List<(Str, Size)> = [("A", 12), ("A", 10), ("B", 9), ("B", 11), ("C", 10), ("C", 10)]
-  inputs = inputs_for(lines)
   exact = "rate,habitat,estimate,se\nshare_building,,1,0\nnests_per_day,,1,0\n"
-  results = analyze(Inputs {
-    ..inputs,
-    rates: rates.parse(exact + rows, inputs.survey),
-    areas_km2: [10.0, 20.0, 30.0],
-  })
-
+  results = analyze(Inputs { ..ideal_inputs(lines, exact + rows), areas_km2: [10.0, 20.0, 30.0] })
   results.population?.total?.range() else panic("there's no range")
 }
 
@@ -133,30 +119,24 @@ type Group = thick | open
 type NestCount = Int where 0 <= it <= 26
 type Reach = Int where 1 <= it <= 3
 
-// A habitat with two lines. The greater its reach, the farther its nests are from them.
-data Drawn { nest_count: NestCount, reach: Reach, group: Group? }
+// The greater its reach, the farther its nests are from its lines.
+data TwoLineHabitat { nest_count: NestCount, reach: Reach, group: Group? }
 
-// A habitat is named for its position, and left out if it's none.
-fn analyze_drawn(drawn: [Drawn?], width: Metres?) -> Analysis {
-  var lines_csv = "line,habitat,length_km,curve_group\n"
-  var nests_csv = "nest,line,distance_m,exclude\n"
+// A habitat is named for its position, and left out if it's none. Only its second line names its
+// group.
+fn analyze_drawn(drawn: [TwoLineHabitat?], width: Metres?) -> Analysis {
+  var written = ""
   for at, any_habitat in drawn {
     habitat = any_habitat else continue
-    lines_csv.add("{at}-0,{at},1,\n{at}-1,{at},2,{habitat.group?.name else ""}\n")
-    for nest in 0..habitat.nest_count {
-      distance = habitat.reach * min((nest + at) * 7 % 25, nest * 11 % 23)
-      nests_csv.add("{at}-{nest},{at}-{nest % 2},{distance},\n")
+    for line, cells in ["1,", "2,{habitat.group?.name else ""}"] {
+      written.add(" {at}-{line},{at},{cells}")
+      for nest in line..habitat.nest_count by 2 {
+        written.add(" {habitat.reach * nth_distance(nest, variant: at)}")
+      }
     }
   }
 
-  walked = Survey.parse(lines_csv)
-  analyze(Inputs {
-    survey: walked,
-    nests: nests.parse(nests_csv, walked),
-    rates: rates.parse(rates_csv, walked),
-    width,
-    min_sightings: 20,
-  })
+  analyze(Inputs { ..inputs_of(written, rates_csv), width })
 }
 
 fn Analysis.found_in(self, name: Str) -> (Density?, Mismatch?) {
@@ -165,17 +145,22 @@ fn Analysis.found_in(self, name: Str) -> (Density?, Mismatch?) {
 }
 
 test "a group is a survey of its own to those that borrow from it, and nothing to the rest" (
-  drawn: [Drawn; 5],
+  drawn: [TwoLineHabitat; 5],
 ) with Libm = LocalLibm {} {
   grouped = analyze_drawn(drawn.map(habitat => some(habitat)), none)
-  ungrouped = analyze_drawn(drawn.map(habitat => some(Drawn { ..habitat, group: none })), none)
+  ungrouped =
+    analyze_drawn(drawn.map(habitat => some(TwoLineHabitat { ..habitat, group: none })), none)
   expect grouped.width == ungrouped.width and grouped.verdicts == ungrouped.verdicts
 
   for at, habitat in drawn {
     var expected = ungrouped.found_in("{at}")
     if habitat.group is not none and ungrouped.habitats[at].nest_count() < 20 {
       members = drawn.map(other => {
-        if other.group == habitat.group { some(Drawn { ..other, group: none }) } else { none }
+        if other.group == habitat.group {
+          some(TwoLineHabitat { ..other, group: none })
+        } else {
+          none
+        }
       })
 
       alone = analyze_drawn(members, ungrouped.width)
@@ -214,25 +199,18 @@ fn respaced(file: Str, runs: Runs) -> Text {
 
 // Reads four files that have a space in every kind of name, as `typed` spells them.
 fn inputs_typed(typed: fn(Str) -> Text) -> Inputs {
-  walked = Survey.parse(typed("""
+  lines = """
     line,habitat,length_km,curve_group
     P 1,Peat swamp,1,Wet land
     P 2,Peat swamp,2,Wet land
     P2,Peatswamp,3,Wetland
     R 1,River bank,4,Wet land
-    """))
+    """
   rows = "nest,line,distance_m,exclude\nn 1,P 1,3,\nn 1,P 1,3,\nn1,P2,4,\nn 2,R 1,5,\nn 3,P 2,6,"
-  Inputs {
-    survey: walked,
-    nests: nests.parse(typed(rows), walked),
-    rates: rates.parse(typed("{rates_csv}\ndays_to_decay,Peat swamp,365,70"), walked),
-    areas_km2: areas.parse(
-      typed("habitat,area_km2\nRiver bank,1\nPeatswamp,2\nPeat swamp,3"),
-      walked,
-    ),
-    width: 25,
-    min_sightings: 60,
-  }
+  own_rates = "{rates_csv}\ndays_to_decay,Peat swamp,365,70"
+  own_areas = "habitat,area_km2\nRiver bank,1\nPeatswamp,2\nPeat swamp,3"
+  inputs = inputs_from_files(typed(lines), typed(rows), typed(own_rates))
+  Inputs { ..inputs, areas_km2: areas.parse(typed(own_areas), inputs.survey) }
 }
 
 test "any spaces in any name or heading are read as plain ones are" (runs: Runs) {

@@ -2,11 +2,9 @@ import ./analysis { Inputs, analyze }
 import ./libm { Libm }
 import ./local_libm { LocalLibm }
 import ./nests { Metres }
-import ./rates
-import ./notation
+import ./notation { inputs_of, nth_distance }
 import ./samples
 import ./special
-import ./survey { Survey }
 import ./uncertainty { Margin, Source }
 
 fn spanning(low: F64, high: F64) -> Estimate {
@@ -43,21 +41,6 @@ test "a ratio's range decides alone, and only if it doesn't touch 1" {
   expect trends == [:fell, :unclear, :unclear, :rose]
 }
 
-fn inputs_of(lines_csv: Str, written: Str, rates_csv: Str) -> Inputs {
-  walked = Survey.parse(lines_csv)
-  Inputs {
-    survey: walked,
-    nests: nests.parse(notation.nests_csv(written), walked),
-    rates: rates.parse(rates_csv, walked),
-    width: 25,
-    min_sightings: 20,
-  }
-}
-
-fn analysis_of(written: Str, rates_csv: Str) -> Analysis {
-  analyze(inputs_of(notation.lines_csv(written), written, rates_csv))
-}
-
 table opposite(trend: Trend) -> Trend {
   :fell    => :rose
   :rose    => :fell
@@ -73,14 +56,14 @@ test "swapping the surveys swaps a trend that's at the very edge of unclear"
     "{samples.too_few_nests} {samples.hill_of_sixty}",
     "{samples.too_few_nests} H1,Hill,1 24 22 20 18 16 14 12 3",
   ]
-  earlier = analysis_of(each(earlier_surveys), notation.rates_csv)
+  earlier = analyze(inputs_of(each(earlier_surveys)))
   written = each(samples.peat_now, samples.three_lines_kept)
 
   // This closes in on two neighbouring floats for today's decay time.
   var unclear_days = 50.0, fell_days = 5000.0
   for _ in 0..60 {
     days = (unclear_days + fell_days) / 2.0
-    now = analysis_of(written, notation.rates_csv.replace("250,35", "{days},10"))
+    now = analyze(inputs_of(written, notation.rates_csv.replace("250,35", "{days},10")))
     trend = compare(earlier, now, none).by_habitat[0].trend()
     expect compare(now, earlier, none).by_habitat[0].trend() == opposite(trend)
     if trend == :fell { fell_days = days } else { unclear_days = days }
@@ -117,7 +100,7 @@ data Walk { forest: Forest, km: Km, nest_count: NestCount }
 
 // A line's name is its position, after `first_line`. Each forest has a study of the decay time, and
 // perhaps a group. Every nest is inside the strip.
-data Drawn {
+data DrawnSurvey {
   first_line: FirstLine,
   walks: Walks,
   studies: [Study; 2],
@@ -130,13 +113,13 @@ type Width = Int where 25 <= it <= 30
 type Walks = List<Walk> where 4 <= it.size <= 9
 
 // Each forest also gets `stubs` lines of one metre, with no nests.
-fn Drawn.analyze(self, stubs: Size = 0) -> Analysis {
+fn DrawnSurvey.analyze(self, stubs: Size = 0) -> Analysis {
   var written = "", rates_csv: Text = notation.rates_csv, count = 0
   for at, walk in @walks {
     written.add(" {@first_line + at},{walk.forest.name},{walk.km},{@groups[Int(walk.forest)].cell}")
     for _ in 0..walk.nest_count {
       count += 1
-      written.add(" {min(count * 7 % 25, count * 11 % 23)}")
+      written.add(" {nth_distance(count)}")
     }
   }
 
@@ -146,18 +129,18 @@ fn Drawn.analyze(self, stubs: Size = 0) -> Analysis {
     for stub in 0..stubs { written.add(" {forest.name}{stub},{forest.name},0.001,") }
   }
 
-  inputs = inputs_of(notation.lines_csv(written), written, rates_csv)
-  analyze(Inputs { ..inputs, width: Metres(@width) })
+  analyze(Inputs { ..inputs_of(written, rates_csv), width: Metres(@width) })
 }
 
-test "a survey compared with itself is always unclear" (drawn: Drawn) with Libm = LocalLibm {} {
+test "a survey compared with itself is always unclear" (drawn: DrawnSurvey)
+    with Libm = LocalLibm {} {
   results = drawn.analyze()
   changes = compare(results, results, results.habitats.map(_ => 7.0))
   expect changes.by_habitat.all(change => change.trend() == :unclear)
   expect changes.overall?.trend() == :unclear
 }
 
-test "swapping any two surveys swaps each habitat's trend" (a: Drawn, b: Drawn)
+test "swapping any two surveys swaps each habitat's trend" (a: DrawnSurvey, b: DrawnSurvey)
     with Libm = LocalLibm {} {
   (first, second) = (a.analyze(), b.analyze())
   expect Map.of(compare(first, second, none).by_habitat, row => (row.name, row.trend()))
@@ -181,13 +164,12 @@ fn analyze_unchanged(habitats: [Unchanged; 3], groups: [Group; 3]) -> Analysis {
       written.add(" {at}-{line},{at},1,{groups[at].cell}")
       for _ in 0..habitat.nests_per_line {
         count += 1
-        written.add(" {habitat.reach.metres * F64(min(count * 7 % 25, count * 11 % 23)) / 22.0}")
+        written.add(" {habitat.reach.metres * F64(nth_distance(count)) / 22.0}")
       }
     }
   }
 
-  inputs = inputs_of(notation.lines_csv(written), written, notation.rates_csv)
-  analyze(Inputs { ..inputs, min_sightings: 33 })
+  analyze(Inputs { ..inputs_of(written), min_sightings: 33 })
 }
 
 test "the same nests show no trend, whichever curves each survey's groups give them" (
@@ -235,8 +217,10 @@ fn widths_of(earlier: Analysis, now: Analysis) -> List<F64?> {
   })
 }
 
-test "a few more metres of line change next to nothing in any range" (a: Drawn, b: Drawn)
-    with Libm = LocalLibm {} {
+test "a few more metres of line change next to nothing in any range" (
+  a: DrawnSurvey,
+  b: DrawnSurvey,
+) with Libm = LocalLibm {} {
   with_stubs = widths_of(a.analyze(stubs: 5), b.analyze(stubs: 8))
   for at, plain in widths_of(a.analyze(), b.analyze()) {
     expect (with_stubs[at] is none) == (plain is none)
@@ -247,7 +231,7 @@ test "a few more metres of line change next to nothing in any range" (a: Drawn, 
 }
 
 // The rest is a plain reading of the rules for a ratio's range in NOTES.md and README.md.
-data Found { drawn: Drawn, results: Analysis }
+data Found { drawn: DrawnSurvey, results: Analysis }
 data Part { source: Source, variance: F64, degrees: F64 = F64.infinity() }
 
 fn Found.walks(self, forest: Forest) -> List<Walk> {
@@ -382,7 +366,7 @@ fn expect_same(found: Range?, plain: Range?) {
   }
 }
 
-fn expect_plain_ranges(a: Drawn, b: Drawn) -> Comparison {
+fn expect_plain_ranges(a: DrawnSurvey, b: DrawnSurvey) -> Comparison {
   earlier = Found { drawn: a, results: a.analyze() }
   now = Found { drawn: b, results: b.analyze() }
   forests = Set.of((b.walks + a.walks).map(walk => walk.forest)).keys()
@@ -401,7 +385,7 @@ fn expect_plain_ranges(a: Drawn, b: Drawn) -> Comparison {
   changes
 }
 
-test "any ratio's range is what a plain reading of the rules gives" (a: Drawn, b: Drawn)
+test "any ratio's range is what a plain reading of the rules gives" (a: DrawnSurvey, b: DrawnSurvey)
     with Libm = LocalLibm {} {
   _ = expect_plain_ranges(a, b)
 }
@@ -419,13 +403,13 @@ fn walks_with(in_peat: Int, counts: [NestCount; 6]) -> Walks {
 
 test "Overall's range follows the rules when lines and studies move between habitats"
     with Libm = LocalLibm {} {
-  earlier = Drawn {
+  earlier = DrawnSurvey {
     first_line: 0,
     walks: walks_with(4, [9, 0, 14, 6, 2, 3]),
     studies: [:usual, each(Study.all)],
   }
 
-  now = Drawn {
+  now = DrawnSurvey {
     first_line: 1,
     walks: walks_with(2, [1, 7, 12, 3, 8, 0]),
     studies: [each(Study.all), each(Study.all)],
@@ -436,7 +420,7 @@ test "Overall's range follows the rules when lines and studies move between habi
 
 test "a group is the same source however it's spelled, and another group isn't"
     with Libm = LocalLibm {} {
-  earlier = Drawn {
+  earlier = DrawnSurvey {
     first_line: 0,
     walks: walks_with(3, [9, 0, 8, 6, 2, 3]),
     studies: [:usual, :usual],
@@ -444,6 +428,7 @@ test "a group is the same source however it's spelled, and another group isn't"
   }
 
   group = each(Group.all)
-  changes = expect_plain_ranges(earlier, Drawn { ..earlier, groups: [group, group], width: 30 })
+  changes =
+    expect_plain_ranges(earlier, DrawnSurvey { ..earlier, groups: [group, group], width: 30 })
   expect changes.by_habitat.all(row => row.is_stretched == (group is :blank | :open))
 }

@@ -1,10 +1,7 @@
 import ./analysis { analyze }
 import ./libm { Libm }
 import ./local_libm { LocalLibm }
-import ./nests
-import ./rates
-import ./notation
-import ./survey { Survey }
+import ./notation { inputs_of, nth_distance }
 import ./uncertainty { Margin }
 
 fn shown_range(value: F64, margin: F64, places: Int) -> Text {
@@ -64,32 +61,24 @@ test "a habitat's name can't break the line about its stretched range in two" {
 type Group = dry | dri
 type NestCount = Int where 0 <= it <= 26
 
-// A habitat with one line, which is named for its position.
-data Drawn { nest_count: NestCount, group: Group? }
+data OneLineHabitat { nest_count: NestCount, group: Group? }
 
-fn inputs_of(drawn: [Drawn], minimum: Int) -> Inputs {
+// A habitat is named for its position.
+fn survey_of(drawn: [OneLineHabitat]) -> Text {
   var written = ""
   for at, habitat in drawn {
     written.add(" {at},{at},1,{habitat.group?.name else ""}")
-    for nest in 0..habitat.nest_count {
-      written.add(" {min((nest + at) * 7 % 25, nest * 11 % 23)}")
-    }
+    for nest in 0..habitat.nest_count { written.add(" {nth_distance(nest, variant: at)}") }
   }
 
-  walked = Survey.parse(notation.lines_csv(written))
-  Inputs {
-    survey: walked,
-    nests: nests.parse(notation.nests_csv(written), walked),
-    rates: rates.parse(notation.rates_csv, walked),
-    width: 25,
-    min_sightings: minimum,
-  }
+  written
 }
 
-test "a habitat that borrows is told what became of its group, and no other is" (drawn: [Drawn; 4])
-    with Libm = LocalLibm {} {
+test "a habitat that borrows is told what became of its group, and no other is" (
+  drawn: [OneLineHabitat; 4],
+) with Libm = LocalLibm {} {
   minimum = each(20, 25)
-  inputs = inputs_of(drawn, minimum)
+  inputs = Inputs { ..inputs_of(survey_of(drawn)), min_sightings: minimum }
   results = analyze(inputs)
   for at, habitat in drawn {
     said = habitat_notes(inputs, results, at)
