@@ -9,7 +9,7 @@ from pathlib import Path
 from statistics import mean
 
 sys.path.append(str(Path(__file__).resolve().parent.parent / "test"))
-from forests import AREA_KM2, estimate_each, half_normal_survey, judge, with_groups
+from forests import AREA_KM2, estimate_each, half_normal_survey, judge
 
 # One can see half as far in the swamp and on the hill. About 30 nests are seen on the hill.
 HABITATS = {"Open": (12, 450, 12), "Swamp": (12, 450, 6), "Hill": (8, 250, 6)}
@@ -21,7 +21,8 @@ SURVEYS = [half_normal_survey(HABITATS, 1, lambda: 1) for _ in range(200)]
 def measure(group):
     """Returns the hill's mean estimate as a share of the truth, how often its range holds the truth,
     and how often its nests are called nearer, when these habitats are in one group."""
-    found = estimate_each(with_groups(survey, dict.fromkeys(group, "Alike")) for survey in SURVEYS)
+    groups = dict.fromkeys(group, "Alike")
+    found = estimate_each(survey._replace(groups=groups) for survey in SURVEYS)
     ratio, coverage = judge(found, "Hill", 250 / 250 * AREA_KM2)
     nearer = mean("nearer" in " ".join(each["Hill"][3]) for each in found)
     print(f"Its nests are called nearer in {nearer:.1%}")

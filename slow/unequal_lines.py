@@ -5,11 +5,10 @@ It takes about a minute. After `stet build`, run: PROGRAM=$PWD/tmp/main slow/une
 """
 import random
 import sys
-from math import exp
 from pathlib import Path
 
 sys.path.append(str(Path(__file__).resolve().parent.parent / "test"))
-from forests import AREA_KM2, RATES, estimate_each, judge, walk
+from forests import AREA_KM2, Line, Survey, estimate_each, half_normal, judge, walk
 
 NESTS_PER_KM2 = 600
 PATCH_KM = 3
@@ -24,14 +23,13 @@ def stretches(km):
 
 
 def survey(lengths):
-    lines, nests = ["line,habitat,length_km"], ["nest,line,distance_m,exclude"]
+    lines = []
     for number, km in enumerate(lengths):
-        lines.append(f"{number},Peat,{km}")
+        seen = []
         for stretch in stretches(km):
-            here = NESTS_PER_KM2 * random.gammavariate(2, 1 / 2)
-            for x in walk(stretch, here, lambda x: exp(-(x / 12) ** 2 / 2)):
-                nests.append(f"{len(nests)},{number},{x:.1f},")
-    return ["Peat"], lines, nests, RATES
+            seen += walk(stretch, NESTS_PER_KM2 * random.gammavariate(2, 1 / 2), half_normal(12))
+        lines.append(Line(number, "Peat", km, seen))
+    return Survey(lines)
 
 
 def coverage(lengths):

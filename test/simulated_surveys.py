@@ -3,7 +3,7 @@
 import random
 from math import exp
 
-from forests import AREA_KM2, estimate, estimate_each, judge, walk
+from forests import AREA_KM2, Line, Survey, estimate, estimate_each, judge, rates, walk
 
 DECAY_DAYS = 250
 DENSITIES = {"Peat": 1.5, "Hill": 0.2}
@@ -15,20 +15,17 @@ VISIBILITIES = [lambda x: exp(-x * x / 400), lambda x: exp(-(x / 21) ** 3)]
 
 
 def survey(line_count, visibility, decay_cv):
-    """Returns the habitats, and the rows of the lines, nests and rates files."""
-    lines, nests = ["line,habitat,length_km"], ["nest,line,distance_m,exclude"]
+    lines = []
     for habitat, density in DENSITIES.items():
         for number in range(line_count):
             km = random.choice([0.5, 1, 1.5])
             patchiness = random.gammavariate(6, 1 / 6)
-            lines.append(f"{habitat}{number},{habitat},{km}")
-            for distance in walk(km, patchiness * density * 0.9 * 1.1 * DECAY_DAYS, visibility):
-                nests.append(f"{len(nests)},{habitat}{number},{distance:.1f},")
+            seen = walk(km, patchiness * density * 0.9 * 1.1 * DECAY_DAYS, visibility)
+            lines.append(Line(f"{habitat}{number}", habitat, km, seen))
 
     decay = DECAY_DAYS * random.lognormvariate(0, decay_cv)
-    rates = ["rate,habitat,estimate,se", "share_building,,0.9,0", "nests_per_day,,1.1,0",
-             f"days_to_decay,,{decay},{decay * decay_cv}"]
-    return DENSITIES, lines, nests, rates
+    return Survey(lines, rates(share_building=0.9, nests_per_day=1.1, days_to_decay=decay,
+                               decay_se=decay * decay_cv))
 
 
 random.seed(1)
@@ -41,6 +38,6 @@ for name, truth in TRUTH.items():
     assert 0.9 < ratio < 1.1 and 0.912 < coverage < 0.988
 
 # A survey far larger than any real one, with over 100,000 nests, closes in on the truth.
-for name, (value, low, high, _) in estimate(*survey(7000, VISIBILITIES[0], decay_cv=0)).items():
+for name, (value, low, high, _) in estimate(survey(7000, VISIBILITIES[0], decay_cv=0)).items():
     print(f"{name}: {value} ({low} to {high})")
     assert abs(value / TRUTH[name] - 1) < 0.03

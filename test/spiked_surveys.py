@@ -5,21 +5,15 @@ Every curve that's fitted is level at the line, so this is a known limit and not
 """
 import random
 
-from forests import AREA_KM2, estimate_each, judge, walk
+from forests import AREA_KM2, Line, Survey, estimate_each, judge, walk
 
 NESTS_PER_KM2 = 400
-RATES = ["rate,habitat,estimate,se", "share_building,,1,0", "nests_per_day,,1,0",
-         "days_to_decay,,250,0"]
 
 
 def survey():
     """Visibility halves every 6 metres."""
-    lines, nests = ["line,habitat,length_km"], ["nest,line,distance_m,exclude"]
-    for number in range(15):
-        lines.append(f"{number},Peat,1")
-        for x in walk(1, NESTS_PER_KM2, lambda x: 0.5 ** (x / 6)):
-            nests.append(f"{len(nests)},{number},{x:.1f},")
-    return ["Peat"], lines, nests, RATES
+    return Survey([Line(number, "Peat", 1, walk(1, NESTS_PER_KM2, lambda x: 0.5 ** (x / 6)))
+                   for number in range(15)])
 
 
 random.seed(1)
