@@ -1,41 +1,46 @@
 // These tests run the real main on a simulated machine.
-import server/scenarios { CommandResult, run_command, write_file }
-import ./notation { in_group }
+import server/scenarios { CommandResult, read_file, run_command, write_file }
+import ./notation { dealt, in_group }
 import ./samples
 
-const lines_csv = "line,habitat,length_km\nP1,Peat,1\nP2,Peat,1.5\nH1,Hill,2\nH2,Hill,1\n"
-const nests_header = "nest,line,distance_m,exclude\n"
-const rates_csv = """
-  rate,habitat,estimate,se
-  share_building,,0.9,0.02
-  nests_per_day,,1.1,0.05
-  days_to_decay,,250,40
-  """
-
-// Nests on the peat's two lines, which thin out with distance.
-fn peat_nests(count: Int) -> Text {
-  var text: Text = nests_header
-  for at in 0..count { text += "n{at},P{1 + at % 2},{(at + at * at / 40) / 5},\n" }
-  text
-}
-
-fn with_tool(scene: fn()) {
+// Plays a scene on a machine that has this survey in the files lines, nests and rates.
+fn with_survey(written: Str, scene: fn()) {
+  lines = notation.lines_csv(written)
+  records = notation.nests_csv(written)
   scenarios.run(
     main,
     autostart: false,
-    files: [("lines", lines_csv), ("nests", nests_header), ("rates", rates_csv)],
+    files: [("lines", lines), ("nests", records), ("rates", notation.rates_csv)],
     scene,
   )
 }
+
+// The earlier survey is in old-lines and old-nests.
+fn with_resurvey(earlier: Str, now: Str, scene: fn()) {
+  with_survey(now, () => {
+    write_file("old-lines", notation.lines_csv(earlier))
+    write_file("old-nests", notation.nests_csv(earlier))
+    scene()
+  })
+}
+
+fn edit_file(name: Str, edited: fn(Str) -> Text) {
+  write_file(name, edited(read_file(name) else panic("there's no such file")))
+}
+
+fn add_rows(name: Str, rows: Str) { edit_file(name, text => "{text}{rows}") }
+
+const small = "--min-sightings 20 --width 25"
+const both_surveys = "lines nests rates --earlier-lines old-lines --earlier-nests old-nests"
 
 fn refusal(message: Str) -> CommandResult {
   CommandResult { exit_code: 2, stderr: "nest-density: {message}\n" }
 }
 
 test "every line and every nest is accounted for" with scenarios {
-  with_tool(() => {
+  with_survey(samples.peat_and_bare_hill(), () => {
     rows = "a,P1,3,\nb,P1,31.5,\nc,X9,2,\nd,H1,,\ne,H1,4,eagle's nest\na,P1,3,\nf,H2,30,\n"
-    write_file("nests", nests_header + rows)
+    add_rows("nests", rows)
     expect run_command("lines nests rates --width 30").stdout == """
       DENSITY PER KM²
       Habitat  Nests  Orangutans  95% range  Largest uncertainty
@@ -70,16 +75,16 @@ test "every line and every nest is accounted for" with scenarios {
 }
 
 test "a mistake is reported with its file and row" with scenarios {
-  with_tool(() => {
+  with_survey(samples.peat_and_bare_hill(), () => {
     expect run_command("absent nests rates") == refusal("absent: no such file or folder")
-    write_file("lines", "{lines_csv}P1,Peat,1\n")
+    add_rows("lines", "P1,Peat,1\n")
     expect run_command("lines nests rates") == refusal("lines, row 6: line P1 is listed twice")
   })
 }
 
 test "ditto marks don't make the nests between them vanish" with scenarios {
-  with_tool(() => {
-    write_file("nests", nests_header + "a,P1,3,bear\nb,P1,4,\"\nc,P1,5,\nd,P1,6,bear\ne,P1,7,\"\n")
+  with_survey(samples.peat_and_bare_hill(), () => {
+    add_rows("nests", "a,P1,3,bear\nb,P1,4,\"\nc,P1,5,\nd,P1,6,bear\ne,P1,7,\"\n")
     advice = "remove the quote, or the cell's line breaks"
     expect run_command("lines nests rates")
       == refusal("nests, row 3: a quote joins what look like several rows into one: {advice}")
@@ -87,7 +92,7 @@ test "ditto marks don't make the nests between them vanish" with scenarios {
 }
 
 test "an impossible width is refused" with scenarios {
-  with_tool(() => {
+  with_survey(samples.peat_and_bare_hill(), () => {
     for width in ["0", "-5", "nan", "1e99"] {
       expect run_command("lines nests rates --width {width}").exit_code == 2
     }
@@ -96,8 +101,7 @@ test "an impossible width is refused" with scenarios {
 
 test "a small survey has no estimate unless the minimum is lowered, which only goes so far"
     with scenarios {
-  with_tool(() => {
-    write_file("nests", peat_nests(59))
+  with_survey(samples.peat_and_bare_hill(59), () => {
     expect run_command("lines nests rates").exit_code == 1
     expect run_command("lines nests rates --min-sightings 19").exit_code == 2
 
@@ -110,10 +114,10 @@ test "a small survey has no estimate unless the minimum is lowered, which only g
 }
 
 test "a survey with no nests, or all at one distance, has no estimate" with scenarios {
-  with_tool(() => {
+  with_survey(samples.peat_and_bare_hill(), () => {
     expect run_command("lines nests rates").exit_code == 1
 
-    write_file("nests", nests_header + List.filled_by(60, at => "n{at},P1,0,\n").join(""))
+    add_rows("nests", List.filled_by(60, at => "n{at},P1,0,\n").join(""))
     on_the_line = run_command("lines nests rates")
     expect on_the_line.exit_code == 1
     expect on_the_line.stdout.contains("Peat: no estimate, since no curve can be fitted")
@@ -121,9 +125,8 @@ test "a survey with no nests, or all at one distance, has no estimate" with scen
 }
 
 test "a heap of zeros, and a habitat with one line, each get a warning" with scenarios {
-  with_tool(() => {
-    write_file("lines", "{lines_csv}K1,Karst,1\n")
-    write_file("nests", peat_nests(70) + List.filled_by(30, at => "z{at},P1,0,\n").join(""))
+  with_survey("{samples.peat_and_bare_hill(70)} K1,Karst,1", () => {
+    add_rows("nests", List.filled_by(30, at => "z{at},P1,0,\n").join(""))
     printed = run_command("lines nests rates").stdout
     expect printed.contains("Peat: its curve fits poorly")
     expect printed.contains("Karst: no range") and not printed.contains("Peat: no range")
@@ -131,9 +134,7 @@ test "a heap of zeros, and a habitat with one line, each get a warning" with sce
 }
 
 test "one nest in a long walk isn't shown as none" with scenarios {
-  with_tool(() => {
-    write_file("lines", "{lines_csv}K1,Karst,100\n")
-    write_file("nests", peat_nests(70) + "k,K1,3,\n")
+  with_survey("{samples.peat_and_bare_hill(70)} K1,Karst,100 3", () => {
     printed = run_command("lines nests rates").stdout
     row = printed.lines().first_where(line => line.starts_with("Karst"))
       else panic("there's no row")
@@ -141,49 +142,17 @@ test "one nest in a long walk isn't shown as none" with scenarios {
   })
 }
 
-// A small survey that tests add to. Its six lines in peat have 24 nests, at these distances.
-const small_survey_distances = [
-  0.4, 1.1, 1.7, 2.3, 3.0, 3.6, 4.2, 4.9, 5.5, 6.2, 7.0, 7.7,
-  8.5, 9.3, 10.2, 11.1, 12.1, 13.2, 14.4, 15.8, 17.3, 19.2, 21.5, 24.3,
-]
-
-// `exclude` has the cells for the first few nests.
-fn small_survey_nests(exclude: [Str] = []) -> Text {
-  var rows = ""
-  for at, distance in small_survey_distances {
-    rows.add("p{at + 1},P{at % 6 + 1},{distance},{exclude.get(at) else ""}\n")
-  }
-
-  rows
-}
-
-// Lines of 1 km, which are named for the habitat's first letter.
-fn lines_in(habitat: Str, count: Size) -> Text {
-  List.filled_by(count, at => "{habitat[..1]}{at + 1},{habitat},1\n").join("")
-}
-
-fn run_small_survey(nest_rows: Str, more_lines: Str = "", options: Str = "") -> CommandResult {
-  write_file("lines", "line,habitat,length_km\n{lines_in("Peat", 6)}{more_lines}")
-  write_file("nests", nests_header + nest_rows)
-  write_file(
-    "rates",
-    """
-      rate,habitat,estimate,se
-      share_building,,0.89,0.02
-      nests_per_day,,1.15,0.08
-      days_to_decay,,250,35
-      """,
-  )
-  run_command("lines nests rates --width 25 --min-sightings 20 {options}".trim())
-}
-
 fn success(stdout: Str) -> CommandResult { CommandResult { exit_code: 0, stdout } }
 
 test "a nest with \"no\" under exclude is counted, and other text still excludes" with scenarios {
-  with_tool(() => {
-    kept = small_survey_nests(["no", " No ", "N", "FALSE", "0", "NA", "n/a", "-"])
-    rest = "x1,P1,3,yes\nx2,P1,4,no leaves left\nx3,P2,5,1\nx4,P2,,no\nx5,P3,31,no\np1,P1,0.4,\n"
-    expect run_small_survey(kept + rest) == success("""
+  with_survey(samples.small_peat, () => {
+    for word in ["no", " No ", "N", "FALSE", "0", "NA", "n/a", "-"] {
+      edit_file("nests", text => text.replace_first(",\n", ",{word}\n"))
+    }
+
+    add_rows("nests", "x1,P1,3,yes\nx2,P1,4,no leaves left\nx3,P2,5,1\nx4,P2,,no\nx5,P3,31,no\n")
+    add_rows("nests", "p1,P1,0.4,\n")
+    expect run_command("lines nests rates {small}") == success("""
       DENSITY PER KM²
       Habitat  Nests  Orangutans     95% range  Largest uncertainty
       Peat       129        0.50  0.28 to 0.92  nest counts on the lines (47%)
@@ -217,9 +186,10 @@ test "a nest with \"no\" under exclude is counted, and other text still excludes
 }
 
 test "\"no\" under exclude doesn't settle which of two places a nest is in" with scenarios {
-  with_tool(() => {
+  with_survey(samples.small_peat, () => {
+    add_rows("nests", "p1,P2,9,no\n")
     advice = "rename one, or give one a reason under exclude"
-    expect run_small_survey(small_survey_nests() + "p1,P2,9,no\n")
+    expect run_command("lines nests rates {small}")
       == refusal("nests, row 26: nest p1 is somewhere else in row 2: {advice}")
   })
 }
@@ -231,11 +201,9 @@ fn notes_in(report: Str) -> List<Text> {
 
 test "a very wide range is explained, with or without areas, unless no nest was seen"
     with scenarios {
-  with_tool(() => {
-    rows = small_survey_nests() + "t1,T1,5,\n"
-    lines = lines_in("Tiny", 2) + lines_in("Empty", 2)
+  with_survey("{samples.small_peat} {dealt("Tiny", 2, "5")} {dealt("Empty", 2)}", () => {
     write_file("areas", "habitat,area_km2\nPeat,400\nTiny,10\nEmpty,10\n")
-    with_areas = run_small_survey(rows, lines, "--areas areas")
+    with_areas = run_command("lines nests rates {small} --areas areas")
     expect with_areas == success("""
       DENSITY PER KM²
       Habitat  Nests  Orangutans           95% range  Largest uncertainty
@@ -277,28 +245,21 @@ test "a very wide range is explained, with or without areas, unless no nest was 
 
       """)
 
-    expect notes_in(run_small_survey(rows, lines).stdout) == notes_in(with_areas.stdout)
+    expect notes_in(run_command("lines nests rates {small}").stdout) == notes_in(with_areas.stdout)
   })
 }
 
 test "a habitat with its own curve can have a very wide range too" with scenarios {
-  with_tool(() => {
-    write_file("nests", peat_nests(70).replace("P2", "P1"))
+  with_survey(samples.peat_and_bare_hill(70), () => {
+    edit_file("nests", text => text.replace("P2", "P1"))
     expect notes_in(run_command("lines nests rates").stdout)
       .has("Peat: its range is very wide, which widens any total too. More lines would narrow it.")
   })
 }
 
-// The small survey with six more lines on a hill, which has nests at these distances.
-fn run_with_hill(distances: [F64]) -> CommandResult {
-  var rows = small_survey_nests()
-  for at, distance in distances { rows.add("h{at + 1},H{at % 6 + 1},{distance},\n") }
-  run_small_survey(rows, lines_in("Hill", 6))
-}
-
 test "a habitat that borrows a curve is warned of if its nests are nearer" with scenarios {
-  with_tool(() => {
-    expect run_with_hill([0.5, 1.4, 2.6, 3.9, 5.8, 6.7, 40.0]) == success("""
+  with_survey("{samples.small_peat} {dealt("Hill", 6, "0.5 1.4 2.6 3.9 5.8 6.7")} 40", () => {
+    expect run_command("lines nests rates {small}") == success("""
       DENSITY PER KM²
       Habitat  Nests  Orangutans     95% range  Largest uncertainty
       Peat       129        0.50  0.28 to 0.92  nest counts on the lines (47%)
@@ -333,8 +294,8 @@ test "a habitat that borrows a curve is warned of if its nests are nearer" with 
 }
 
 test "nests that are only as much nearer as luck allows get no warning" with scenarios {
-  with_tool(() => {
-    expect run_with_hill([0.5, 1.4, 2.6, 3.9, 5.8, 7.2, 40.0]) == success("""
+  with_survey("{samples.small_peat} {dealt("Hill", 6, "0.5 1.4 2.6 3.9 5.8 7.2")} 40", () => {
+    expect run_command("lines nests rates {small}") == success("""
       DENSITY PER KM²
       Habitat  Nests  Orangutans     95% range  Largest uncertainty
       Peat       129        0.50  0.28 to 0.92  nest counts on the lines (47%)
@@ -368,9 +329,8 @@ test "nests that are only as much nearer as luck allows get no warning" with sce
 }
 
 test "a habitat that borrows a curve is warned of if its nests are farther" with scenarios {
-  with_tool(() => {
-    rows = small_survey_nests() + "b1,B1,13.5,\nb2,B1,17.9,\nb3,B1,20.4,\nb4,B1,23.1,\n"
-    expect run_small_survey(rows, lines_in("Burnt", 1)) == success("""
+  with_survey("{samples.small_peat} B1,Burnt,1 13.5 17.9 20.4 23.1", () => {
+    expect run_command("lines nests rates {small}") == success("""
       DENSITY PER KM²
       Habitat  Nests  Orangutans     95% range  Largest uncertainty
       Peat       129        0.50  0.28 to 0.92  nest counts on the lines (47%)
@@ -405,12 +365,12 @@ test "a habitat that borrows a curve is warned of if its nests are farther" with
 }
 
 test "a habitat with its own curve isn't warned of, however near its nests are" with scenarios {
-  distances = [
-    0.2, 0.6, 0.9, 1.3, 1.7, 2.0, 2.3, 2.7, 3.0, 3.4, 3.9, 4.2,
-    4.7, 5.1, 5.6, 6.1, 6.7, 7.3, 7.9, 8.7, 9.5, 10.6, 11.8, 13.4,
-  ]
-  with_tool(() => {
-    expect run_with_hill(distances) == success("""
+  distances = """
+    0.2 0.6 0.9 1.3 1.7 2.0 2.3 2.7 3.0 3.4 3.9 4.2
+    4.7 5.1 5.6 6.1 6.7 7.3 7.9 8.7 9.5 10.6 11.8 13.4
+    """
+  with_survey("{samples.small_peat} {dealt("Hill", 6, distances)}", () => {
+    expect run_command("lines nests rates {small}") == success("""
       DENSITY PER KM²
       Habitat  Nests  Orangutans     95% range  Largest uncertainty
       Peat       129        0.50  0.28 to 0.92  nest counts on the lines (47%)
@@ -440,17 +400,16 @@ test "a habitat with its own curve isn't warned of, however near its nests are" 
 }
 
 test "a habitat with no estimate isn't warned of, however far its nests are" with scenarios {
-  with_tool(() => {
-    write_file("nests", peat_nests(30) + "h1,H1,29,\nh2,H2,30,\n")
+  with_survey(samples.peat_and_bare_hill(30), () => {
+    add_rows("nests", "h1,H1,29,\nh2,H2,30,\n")
     expect notes_in(run_command("lines nests rates --width 30").stdout)
       .all(note => { note.contains("no estimate") })
   })
 }
 
 test "a habitat's notes come in order" with scenarios {
-  with_tool(() => {
-    zeros = List.filled_by(30, at => "z{at},P1,0,\n").join("")
-    write_file("nests", peat_nests(70) + zeros + "h,H1,40,\n")
+  with_survey(samples.peat_and_bare_hill(70), () => {
+    add_rows("nests", List.filled_by(30, at => "z{at},P1,0,\n").join("") + "h,H1,40,\n")
     notes = notes_in(run_command("lines nests rates --width 40").stdout)
     expect notes.filter_map(note => note.cut(',').0.strip_prefix("Hill: ")) == [
       "it has fewer than 60 nests",
@@ -511,7 +470,7 @@ fn plain_warnings(habitat: Str, records: [Record]) -> List<Text> {
 
 test "the report accounts for any records as a plain reading of the rules does" (records: Records)
     with scenarios {
-  var rows: Text = nests_header, exclusions = List<Text>(), counts = [0; 4]
+  var rows = "", exclusions = List<Text>(), counts = [0; 4]
   for at, record in records {
     name: Text = if record.is_upper_case {
       record.name.name.upper_ascii()
@@ -529,8 +488,8 @@ test "the report accounts for any records as a plain reading of the rules does" 
   }
 
   [p1, p2, h1, _] = counts
-  with_tool(() => {
-    write_file("nests", rows)
+  with_survey(samples.peat_and_bare_hill(), () => {
+    add_rows("nests", rows)
     ran = run_command("lines nests rates --width 30")
     if has_a_nest_in_two_places(records) {
       expect ran.exit_code == 2 and ran.stderr.contains("is somewhere else")
@@ -556,20 +515,6 @@ test "the report accounts for any records as a plain reading of the rules does" 
   })
 }
 
-const small = "--min-sightings 20 --width 25"
-const both_surveys = "lines nests rates --earlier-lines old-lines --earlier-nests old-nests"
-
-fn with_surveys(earlier: Str, now: Str, scene: fn()) {
-  with_tool(() => {
-    write_file("old-lines", notation.lines_csv(earlier))
-    write_file("old-nests", notation.nests_csv(earlier))
-    write_file("lines", notation.lines_csv(now))
-    write_file("nests", notation.nests_csv(now))
-    write_file("rates", notation.rates_csv)
-    scene()
-  })
-}
-
 // Runs each survey alone, and joins their reports as a comparison should.
 fn reports_alone(options: Str = small, earlier_rates: Str = "rates") -> Text {
   now = run_command("lines nests rates {options}")
@@ -581,7 +526,7 @@ fn reports_alone(options: Str = small, earlier_rates: Str = "rates") -> Text {
 fn comparison_of(reports: Str, changes: Str) -> CommandResult { success("{changes}\n\n{reports}") }
 
 test "an earlier survey needs both its lines and its nests" with scenarios {
-  with_tool(() => {
+  with_survey(samples.peat_and_bare_hill(), () => {
     for (given, missing) in [
       ("--earlier-lines lines", "--earlier-nests"),
       ("--earlier-lines lines --earlier-rates rates", "--earlier-nests"),
@@ -597,7 +542,7 @@ test "an earlier survey needs both its lines and its nests" with scenarios {
 
 test "a mistake in any file of either survey stops the run, and names that file" with scenarios {
   file = each("lines", "nests", "rates", "old-lines", "old-nests", "old-rates")
-  with_surveys(samples.peat_earlier, samples.peat_now, () => {
+  with_resurvey(samples.peat_earlier, samples.peat_now, () => {
     write_file("old-rates", notation.rates_csv)
     write_file(file, "line,habitat,length_km,nest,distance_m,exclude,rate,estimate,se\nx\n")
     expect run_command("{both_surveys} --earlier-rates old-rates")
@@ -608,7 +553,7 @@ test "a mistake in any file of either survey stops the run, and names that file"
 test "both reports are printed, with exit code 1, if either survey has no estimate" with scenarios {
   surveys: List<Text> = [samples.too_few_nests, samples.peat_now]
   first = each(0, 1)
-  with_surveys(surveys[first], surveys[1 - first], () => {
+  with_resurvey(surveys[first], surveys[1 - first], () => {
     ran = run_command("{both_surveys} {small}")
     expect ran.exit_code == 1 and ran.stdout.ends_with(reports_alone())
   })
@@ -618,7 +563,7 @@ const burnt_decay = "days_to_decay,Burnt,150,30\n"
 const ridge_decay = "days_to_decay,Ridge,200,30\n"
 
 test "rates that serve both surveys may name a habitat that only one has" with scenarios {
-  with_surveys(samples.burnt_and_peat, samples.peat_and_ridge, () => {
+  with_resurvey(samples.burnt_and_peat, samples.peat_and_ridge, () => {
     write_file("areas", "habitat,area_km2\nPeat,400\nRidge,50\n")
     write_file("rates", notation.rates_csv + burnt_decay + ridge_decay)
     ran = run_command("{both_surveys} {small} --areas areas")
@@ -637,7 +582,7 @@ test "rates that serve both surveys may name a habitat that only one has" with s
 }
 
 test "rates that serve both surveys are checked for the earlier one's habitats too" with scenarios {
-  with_surveys(samples.burnt_and_peat, samples.peat_and_ridge, () => {
+  with_resurvey(samples.burnt_and_peat, samples.peat_and_ridge, () => {
     usual = notation.rates_csv.replace(",,250", ",Peat,250") + ridge_decay
     for (rows, message) in [
       ("", "rates: there's no days_to_decay for Burnt"),
@@ -655,7 +600,7 @@ test "rates that serve both surveys are checked for the earlier one's habitats t
 }
 
 test "a file that serves one survey can't name the other's habitats" with scenarios {
-  with_surveys(samples.burnt_and_peat, samples.peat_and_ridge, () => {
+  with_resurvey(samples.burnt_and_peat, samples.peat_and_ridge, () => {
     write_file("areas", "habitat,area_km2\nPeat,400\nRidge,50\nBurnt,9\n")
     expect run_command("{both_surveys} --areas areas")
       == refusal("areas, row 4: no line is in the habitat Burnt")
@@ -671,7 +616,7 @@ test "a file that serves one survey can't name the other's habitats" with scenar
 }
 
 test "a survey with no estimate shows no trend" with scenarios {
-  with_surveys(samples.too_few_nests, samples.peat_now, () => {
+  with_resurvey(samples.too_few_nests, samples.peat_now, () => {
     expect run_command("{both_surveys} {small}").stdout
       == comparison_of(reports_alone(), """
         CHANGE IN ORANGUTANS PER KM²
@@ -683,8 +628,8 @@ test "a survey with no estimate shows no trend" with scenarios {
 
 test "Overall weights each survey's densities by today's areas" with scenarios {
   // Every line has these nests, so a line's density is 3.03 divided by its length.
-  seen = small_survey_distances.map(distance => "{distance}").join(" ")
-  with_surveys("H,hill,1 {seen} P,peat,2 {seen}", "P,Peat,4 {seen} H,Hill,10 {seen}", () => {
+  seen = samples.two_dozen_nests
+  with_resurvey("H,hill,1 {seen} P,peat,2 {seen}", "P,Peat,4 {seen} H,Hill,10 {seen}", () => {
     write_file("areas", "habitat,area_km2\nHill,100\nPeat,300\n")
     options = "{small} --areas areas"
     expect run_command("{both_surveys} {options}") == comparison_of(reports_alone(options), """
@@ -698,7 +643,7 @@ test "Overall weights each survey's densities by today's areas" with scenarios {
 }
 
 test "a fall shows although the two densities' ranges overlap" with scenarios {
-  with_surveys(samples.peat_earlier, samples.peat_now, () => {
+  with_resurvey(samples.peat_earlier, samples.peat_now, () => {
     expect run_command("{both_surveys} {small}") == comparison_of(reports_alone(), """
       CHANGE IN ORANGUTANS PER KM²
       Habitat  Earlier   Now  Ratio     95% range  Trend  Largest uncertainty
@@ -709,7 +654,7 @@ test "a fall shows although the two densities' ranges overlap" with scenarios {
 
 test "a rate cancels if it's copied into the earlier file, but not if it has changed"
     with scenarios {
-  with_surveys(samples.peat_earlier, samples.peat_now, () => {
+  with_resurvey(samples.peat_earlier, samples.peat_now, () => {
     command = "{both_surveys} {small} --earlier-rates old-rates"
     write_file("old-rates", notation.rates_csv.replace(",,250,35", ",Peat,250.0,35.0"))
     expect run_command(command) == run_command("{both_surveys} {small}")
@@ -724,8 +669,8 @@ test "a rate cancels if it's copied into the earlier file, but not if it has cha
 }
 
 test "lines match by name, and each survey has its own strip and exclusions" with scenarios {
-  with_surveys(samples.six_lines, samples.three_lines_kept, () => {
-    write_file("old-nests", notation.nests_csv(samples.six_lines) + "x1,P1,3,squirrel\nx2,P7,4,\n")
+  with_resurvey(samples.six_lines, samples.three_lines_kept, () => {
+    add_rows("old-nests", "x1,P1,3,squirrel\nx2,P7,4,\n")
     options = "--min-sightings 20"
     expect run_command("{both_surveys} {options}") == comparison_of(reports_alone(options), """
       CHANGE IN ORANGUTANS PER KM²
@@ -736,7 +681,7 @@ test "lines match by name, and each survey has its own strip and exclusions" wit
 }
 
 test "Overall follows the habitat that has most of the orangutans" with scenarios {
-  with_surveys(samples.hill_and_peat, samples.peat_and_hill, () => {
+  with_resurvey(samples.hill_and_peat, samples.peat_and_hill, () => {
     write_file("rates", notation.rates_csv + "days_to_decay,Peat,365,70\n")
     write_file("areas", "habitat,area_km2\nPeat,400\nHill,40\n")
     options = "{small} --areas areas"
@@ -752,7 +697,7 @@ test "Overall follows the habitat that has most of the orangutans" with scenario
 }
 
 test "a ratio has no range with no nests or one line, and then nor has Overall" with scenarios {
-  with_surveys(samples.before_fire, samples.after_fire, () => {
+  with_resurvey(samples.before_fire, samples.after_fire, () => {
     write_file("areas", "habitat,area_km2\nPeat,400\nBurnt,100\nRegrown,30\nEmpty,20\nSingle,10\n")
     options = "{small} --areas areas"
     expect run_command("{both_surveys} {options}") == comparison_of(reports_alone(options), """
@@ -768,18 +713,9 @@ test "a ratio has no range with no nests or one line, and then nor has Overall" 
   })
 }
 
-fn with_groups(survey: Str, scene: fn()) {
-  with_tool(() => {
-    write_file("lines", notation.lines_csv(survey))
-    write_file("nests", notation.nests_csv(survey))
-    write_file("rates", notation.rates_csv)
-    scene()
-  })
-}
-
 test "a sparse habitat borrows its group's curve, and isn't checked against the whole survey"
     with scenarios {
-  with_groups(samples.thick_hill, () => {
+  with_survey(samples.thick_hill, () => {
     expect run_command("lines nests rates --width 25") == success("""
       DENSITY PER KM²
       Habitat  Nests  Orangutans     95% range  Largest uncertainty
@@ -819,9 +755,8 @@ test "a sparse habitat borrows its group's curve, and isn't checked against the 
 
 test "a group's curve is on the survey's strip, and is checked against its borrower's nests"
     with scenarios {
-  with_groups(samples.farther_hill, () => {
-    more = "x1,H1,2,squirrel\nx2,S2,41,\n"
-    write_file("nests", notation.nests_csv(samples.farther_hill) + more)
+  with_survey(samples.farther_hill, () => {
+    add_rows("nests", "x1,H1,2,squirrel\nx2,S2,41,\n")
     expect run_command("lines nests rates --min-sightings 20") == success("""
       DENSITY PER KM²
       Habitat  Nests  Orangutans     95% range  Largest uncertainty
@@ -867,8 +802,8 @@ test "a group's curve is on the survey's strip, and is checked against its borro
 
 test "sparse habitats can make a curve between them, and the whole survey's comes last"
     with scenarios {
-  with_groups(samples.sparse_pair, () => {
-    write_file("lines", notation.lines_csv(samples.sparse_pair).replace("thick", " thick "))
+  with_survey(samples.sparse_pair, () => {
+    edit_file("lines", text => text.replace("thick", " thick "))
     expect run_command("lines nests rates {small}") == success("""
       DENSITY PER KM²
       Habitat  Nests  Orangutans     95% range  Largest uncertainty
@@ -911,7 +846,7 @@ test "sparse habitats can make a curve between them, and the whole survey's come
 }
 
 test "groups are listed in the order that they're first named" with scenarios {
-  with_groups(samples.two_groups, () => {
+  with_survey(samples.two_groups, () => {
     expect run_command("lines nests rates {small}") == success("""
       DENSITY PER KM²
       Habitat  Nests  Orangutans     95% range  Largest uncertainty
@@ -959,51 +894,47 @@ test "groups are listed in the order that they're first named" with scenarios {
 }
 
 test "a group that nobody borrows from isn't listed" with scenarios {
-  with_groups(
-    "{in_group("Open", samples.clear_peat)} {in_group("Thick", samples.swamp)} {samples.ridge}",
-    () => {
-      expect run_command("lines nests rates {small}") == success("""
-        DENSITY PER KM²
-        Habitat  Nests  Orangutans     95% range  Largest uncertainty
-        Peat       283        1.10  0.63 to 1.94  nest counts on the lines (37%)
-        Swamp      328        1.28  0.66 to 2.50  nest counts on the lines (35%)
-        Ridge       70        0.27  0.07 to 1.09  nest counts on the lines (83%)
+  grouped = "{in_group("Open", samples.clear_peat)} {in_group("Thick", samples.swamp)}"
+  with_survey("{grouped} {samples.ridge}", () => {
+    expect run_command("lines nests rates {small}") == success("""
+      DENSITY PER KM²
+      Habitat  Nests  Orangutans     95% range  Largest uncertainty
+      Peat       283        1.10  0.63 to 1.94  nest counts on the lines (37%)
+      Swamp      328        1.28  0.66 to 2.50  nest counts on the lines (35%)
+      Ridge       70        0.27  0.07 to 1.09  nest counts on the lines (83%)
 
-        NOTES
-        Ridge: it has fewer than 20 nests, so it uses the whole survey's visibility curve.
+      NOTES
+      Ridge: it has fewer than 20 nests, so it uses the whole survey's visibility curve.
 
-        SURVEY
-        Nest records: 72 (72 counted, 0 excluded)
-        Strip: 25 m on each side of the line
-        Habitat  Lines  With no nests     km  Nests
-        Peat         4              0  4.000     40
-        Swamp        4              0  4.000     26
-        Ridge        3              0  3.000      6
+      SURVEY
+      Nest records: 72 (72 counted, 0 excluded)
+      Strip: 25 m on each side of the line
+      Habitat  Lines  With no nests     km  Nests
+      Peat         4              0  4.000     40
+      Swamp        4              0  4.000     26
+      Ridge        3              0  3.000      6
 
-        VISIBILITY CURVES
-        Fitted to     Nests  Curve          AIC  Support  Nests seen
-        Peat             40  half-normal   -2.4      43%         71%  chosen
-        Peat             40  hazard-rate   -0.3      15%         75%
-        Peat             40  cosine        -2.3      41%         68%
-        Swamp            26  half-normal  -20.5      55%         40%  chosen
-        Swamp            26  hazard-rate  -17.8      14%         46%
-        Swamp            26  cosine       -19.4      31%         50%
-        Whole survey     72  half-normal  -19.4      43%         57%  chosen
-        Whole survey     72  hazard-rate  -17.3      15%         58%
-        Whole survey     72  cosine       -19.4      42%         58%
+      VISIBILITY CURVES
+      Fitted to     Nests  Curve          AIC  Support  Nests seen
+      Peat             40  half-normal   -2.4      43%         71%  chosen
+      Peat             40  hazard-rate   -0.3      15%         75%
+      Peat             40  cosine        -2.3      41%         68%
+      Swamp            26  half-normal  -20.5      55%         40%  chosen
+      Swamp            26  hazard-rate  -17.8      14%         46%
+      Swamp            26  cosine       -19.4      31%         50%
+      Whole survey     72  half-normal  -19.4      43%         57%  chosen
+      Whole survey     72  hazard-rate  -17.3      15%         58%
+      Whole survey     72  cosine       -19.4      42%         58%
 
-        EXCLUDED NESTS
-        None.
+      EXCLUDED NESTS
+      None.
 
-        """)
-    },
-  )
+      """)
+  })
 }
 
 test "each survey of a comparison has its own groups" with scenarios {
-  with_groups(samples.hill_now, () => {
-    write_file("old-lines", notation.lines_csv(samples.hill_earlier))
-    write_file("old-nests", notation.nests_csv(samples.hill_earlier))
+  with_resurvey(samples.hill_earlier, samples.hill_now, () => {
     expect run_command("{both_surveys} {small}") == success("""
       CHANGE IN ORANGUTANS PER KM²
       Habitat  Earlier   Now  Ratio     95% range  Trend    Largest uncertainty
@@ -1083,25 +1014,18 @@ test "each survey of a comparison has its own groups" with scenarios {
 }
 
 test "a habitat in two groups stops the run at the first row that disagrees" with scenarios {
+  grouped = "{in_group("Open", samples.clear_peat)} {in_group("Thick", samples.swamp)}"
   hill = "H1,Hill,1,Thick 6.0 H2,Hill,1, H3,Hill,1,Open 4.7 H4,Hill,1,Open 1.5"
-  with_groups(
-    "{in_group("Open", samples.clear_peat)} {in_group("Thick", samples.swamp)} {hill}",
-    () => {
-      expect run_command("lines nests rates {small}")
-        == refusal("lines, row 12: Hill can't be in both the groups Thick and Open")
-    },
-  )
-}
-
-// The small survey's peat, in no group, and then these lines and nests.
-fn beside_peat(more: Str) -> Text {
-  "P1,Peat,1, {small_survey_distances.map(distance => "{distance}").join(" ")} {more}"
+  with_survey("{grouped} {hill}", () => {
+    expect run_command("lines nests rates {small}")
+      == refusal("lines, row 12: Hill can't be in both the groups Thick and Open")
+  })
 }
 
 test "a group with too few nests only adds its notes, and a blank column adds nothing"
     with scenarios {
-  survey = beside_peat("H1,Hill,1,Thick 0.5 1.4 2.6 3.9 0.1 0.8 S1,Scrub,1,Thick 2.2")
-  with_groups(survey, () => {
+  survey = "{samples.one_line_of_peat} H1,Hill,1,Thick 0.5 1.4 2.6 3.9 0.1 0.8 S1,Scrub,1,Thick 2.2"
+  with_survey(survey, () => {
     var grouped = run_command("lines nests rates {small}")
     expect notes_in(grouped.stdout)
       .has("Hill: it has fewer than 20 nests, so it uses the whole survey's visibility curve.")
@@ -1114,14 +1038,14 @@ test "a group with too few nests only adds its notes, and a blank column adds no
 
     write_file("lines", notation.lines_csv(survey.replace("Thick", "")))
     expect run_command("lines nests rates {small}") == grouped
-    write_file("lines", notation.lines_csv(survey.replace(",Thick", "").replace(", ", " ")))
+    write_file("lines", notation.lines_csv(survey.replace(",Thick", "")))
     expect run_command("lines nests rates {small}") == grouped
   })
 }
 
 test "a group whose nests determine no curve gives no estimate" with scenarios {
   zeros = "0 ".repeat(10)
-  with_groups(beside_peat("H1,Hill,1,Thick {zeros} S1,Scrub,1,Thick {zeros}"), () => {
+  with_survey("{samples.one_line_of_peat} H1,Hill,1,Thick {zeros} S1,Scrub,1,Thick {zeros}", () => {
     ran = run_command("lines nests rates {small}")
     expect ran.exit_code == 1
     expect notes_in(ran.stdout)
@@ -1131,7 +1055,7 @@ test "a group whose nests determine no curve gives no estimate" with scenarios {
 }
 
 test "a group's name can't break a note in two" with scenarios {
-  with_groups(beside_peat("H1,Hill,1,"), () => {
+  with_survey("{samples.one_line_of_peat} H1,Hill,1,", () => {
     group = "\"Very\nthick\""
     write_file(
       "lines",
@@ -1143,7 +1067,7 @@ test "a group's name can't break a note in two" with scenarios {
 }
 
 test "eighty metres of empty lines don't turn unclear into fell" with scenarios {
-  with_surveys(samples.long_lines_earlier, samples.long_lines_now, () => {
+  with_resurvey(samples.long_lines_earlier, samples.long_lines_now, () => {
     expect run_command("{both_surveys} --width 25") == success("""
       CHANGE IN ORANGUTANS PER KM²
       Habitat  Earlier   Now  Ratio     95% range  Trend    Largest uncertainty
@@ -1194,7 +1118,7 @@ test "eighty metres of empty lines don't turn unclear into fell" with scenarios 
 }
 
 test "lines that count as one give no range, and the notes say why" with scenarios {
-  with_surveys("", samples.unequal_lines, () => {
+  with_survey(samples.unequal_lines, () => {
     expect run_command("lines nests rates {small}") == success("""
       DENSITY PER KM²
       Habitat  Nests  Orangutans     95% range  Largest uncertainty
@@ -1241,7 +1165,7 @@ test "lines that count as one give no range, and the notes say why" with scenari
 test "one nest fewer, which makes a habitat borrow, isn't a fall" with scenarios {
   set_time_limit(120s)
   earlier = "{samples.open_forest} {samples.hill_of_sixty}"
-  with_surveys(earlier, "{samples.open_forest} {samples.hill_of_fifty_nine}", () => {
+  with_resurvey(earlier, "{samples.open_forest} {samples.hill_of_fifty_nine}", () => {
     expect run_command("{both_surveys} --width 25") == success("""
       CHANGE IN ORANGUTANS PER KM²
       Habitat  Earlier   Now  Ratio     95% range  Trend    Largest uncertainty
@@ -1311,9 +1235,8 @@ test "each change of source stretches Overall too, and a real fall still shows" 
   set_time_limit(120s)
   thick = "{samples.thick_swamp} {samples.unburnt_hill}"
   earlier = "{samples.unburnt_open} {thick} {samples.burnt_earlier}"
-  with_groups("{samples.unburnt_open} {in_group("Thick", thick)} {samples.burnt_now}", () => {
-    write_file("old-lines", notation.lines_csv(earlier))
-    write_file("old-nests", notation.nests_csv(earlier))
+  now = "{samples.unburnt_open} {in_group("Thick", thick)} {samples.burnt_now}"
+  with_resurvey(earlier, now, () => {
     write_file("areas", "habitat,area_km2\nOpen,100\nSwamp,80\nHill,150\nBurnt,60\n")
     expect run_command("{both_surveys} {small} --areas areas") == success("""
       CHANGE IN ORANGUTANS PER KM²
@@ -1417,15 +1340,19 @@ test "each change of source stretches Overall too, and a real fall still shows" 
 }
 
 test "a habitat's first note says if the team excluded over a third of its records" with scenarios {
-  rows = """
-    l1,L1,10.1,none l2,L1,21.2,none l3,L1,0.6,none l4,L1,12.0,none l5,L2,7.0,none l6,L2,8.5,none
-    l7,L2,4.3,none l8,L3,17.0,none l9,L3,5.6,none l10,L3,1.8,none l11,L3,14.2,none l12,L3,3.0,none
-    h1,H1,6.3,squirrel h2,H1,9.3,no h3,H2,18.8,old h4,H3,1.2, h5,H3,13.0, h6,H3,3.7, s1,S1,6.7,
-    s2,S1,14.8,no s3,S1,2.7, s4,S2,11.5, s5,S2,19.9, s6,S3,,0.9 s7,S3,,8.9 s8,S3,,4.6
+  written = """
+    {samples.open_peat}
+    L1,Lowland,1 10.1:none 21.2:none 0.6:none 12.0:none
+    L2,Lowland,1 7.0:none 8.5:none 4.3:none
+    L3,Lowland,1 17.0:none 5.6:none 1.8:none 14.2:none 3.0:none
+    H1,Hill,1 6.3:squirrel 9.3:no
+    H2,Hill,1 18.8:old
+    H3,Hill,1 1.2 13.0 3.7
+    S1,Scrub,1 6.7 14.8:no 2.7
+    S2,Scrub,1 11.5 19.9
+    S3,Scrub,1 :0.9 :8.9 :4.6
     """
-  lines = lines_in("Lowland", 3) + lines_in("Hill", 3) + lines_in("Scrub", 3)
-  with_surveys("", "{samples.open_peat} {lines}", () => {
-    write_file("nests", notation.nests_csv(samples.open_peat) + rows.words().list().join("\n"))
+  with_survey(written, () => {
     expect run_command("lines nests rates {small}") == success("""
       DENSITY PER KM²
       Habitat  Nests  Orangutans     95% range  Largest uncertainty
@@ -1484,7 +1411,7 @@ test "a habitat's first note says if the team excluded over a third of its recor
 }
 
 test "a group that's passed over, as a mistyped one is, is named in the notes" with scenarios {
-  with_groups(samples.mistyped_group, () => {
+  with_survey(samples.mistyped_group, () => {
     expect run_command("lines nests rates {small}") == success("""
       DENSITY PER KM²
       Habitat  Nests  Orangutans     95% range  Largest uncertainty
@@ -1549,7 +1476,7 @@ test "spaces that can't be seen don't split a habitat or a group, or hide a colu
     H3,Hill,1,Dry~land
     H4,Hill,1,Dry~land
     """
-  with_groups("{samples.clear_peat} {samples.swamp} {samples.hill_of_nine}", () => {
+  with_survey("{samples.clear_peat} {samples.swamp} {samples.hill_of_nine}", () => {
     write_file("lines", lines.replace("~", "\u{a0}"))
     expect run_command("lines nests rates {small}") == success("""
       DENSITY PER KM²

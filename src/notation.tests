@@ -58,6 +58,15 @@ pub fn in_group(group: Str, written: Str) -> Text {
   written.words().map(word => if is_line(word) { "{word},{group}" } else { Text(word) }).join(" ")
 }
 
+// Deals distances out in turn to lines of 1 km, which are named for the habitat's first letter.
+pub fn dealt(habitat: Str, line_count: Size, distances: Str = "") -> Text {
+  var lines = List.filled_by(line_count, at => "{habitat[..1]}{at + 1},{habitat},1")
+  for at, distance in distances.words().list() { lines[at % line_count].add(" {distance}") }
+  lines.join(" ")
+}
+
+expect dealt("Hill", 2, "5 7 3") == "H1,Hill,1 5 3 H2,Hill,1 7"
+
 // A distance from 0 to 22 m, for a nest of a generated survey. Each remainder is spread evenly, and
 // the smaller of two thins out away from the line as real nests do, so that a curve can be fitted.
 // Another `variant` gives another series.

@@ -1,5 +1,25 @@
 // The surveys that tests use, written as notation.tests describes.
-import ./notation { in_group }
+import ./notation { dealt, in_group }
+
+// The peat's nests thin out with distance, and the hill has none.
+pub fn peat_and_bare_hill(nest_count: Size = 0) -> Text {
+  var written = ""
+  for first, line in ["P1,Peat,1", "P2,Peat,1.5"] {
+    written.add(" {line}")
+    for at in first..nest_count by 2 { written.add(" {(at + at * at / 40) / 5}") }
+  }
+
+  "{written} H1,Hill,2 H2,Hill,1"
+}
+
+// Just enough nests for a curve, if the minimum is 20.
+pub const two_dozen_nests = """
+  0.4 1.1 1.7 2.3 3.0 3.6 4.2 4.9 5.5 6.2 7.0 7.7
+  8.5 9.3 10.2 11.1 12.1 13.2 14.4 15.8 17.3 19.2 21.5 24.3
+  """
+
+pub const small_peat = dealt("Peat", 6, two_dozen_nests)
+pub const one_line_of_peat = dealt("Peat", 1, two_dozen_nests)
 
 pub const peat_earlier = """
   P1,Peat,1 14.5 0.8
