@@ -1,10 +1,11 @@
-// These tests run the real main on a simulated machine.
+// Runs the real main on a simulated machine. These helpers serve the tests in command/ too, which
+// has a file for each subject.
 import server/scenarios { CommandResult, read_file, run_command, write_file }
 import ./notation { dealt, in_group }
 import ./samples
 
 // Plays a scene on a machine that has this survey in the files lines, nests and rates.
-fn with_survey(written: Str, scene: fn()) {
+pub fn with_survey(written: Str, scene: fn()) {
   lines = notation.lines_csv(written)
   records = notation.nests_csv(written)
   scenarios.run(
@@ -16,7 +17,7 @@ fn with_survey(written: Str, scene: fn()) {
 }
 
 // The earlier survey is in old-lines and old-nests.
-fn with_resurvey(earlier: Str, now: Str, scene: fn()) {
+pub fn with_resurvey(earlier: Str, now: Str, scene: fn()) {
   with_survey(now, () => {
     write_file("old-lines", notation.lines_csv(earlier))
     write_file("old-nests", notation.nests_csv(earlier))
@@ -24,54 +25,42 @@ fn with_resurvey(earlier: Str, now: Str, scene: fn()) {
   })
 }
 
-fn edit_file(name: Str, edited: fn(Str) -> Text) {
+pub fn edit_file(name: Str, edited: fn(Str) -> Text) {
   write_file(name, edited(read_file(name) else panic("there's no such file")))
 }
 
-fn add_rows(name: Str, rows: Str) { edit_file(name, text => "{text}{rows}") }
+pub fn add_rows(name: Str, rows: Str) { edit_file(name, text => "{text}{rows}") }
 
-const small = "--min-sightings 20 --width 25"
-const both_surveys = "lines nests rates --earlier-lines old-lines --earlier-nests old-nests"
+pub const small = "--min-sightings 20 --width 25"
+pub const both_surveys = "lines nests rates --earlier-lines old-lines --earlier-nests old-nests"
 
-fn refusal(message: Str) -> CommandResult {
+pub fn success(stdout: Str) -> CommandResult { CommandResult { exit_code: 0, stdout } }
+
+pub fn refusal(message: Str) -> CommandResult {
   CommandResult { exit_code: 2, stderr: "nest-density: {message}\n" }
 }
 
-test "every line and every nest is accounted for" with scenarios {
-  with_survey(samples.peat_and_bare_hill(), () => {
-    rows = "a,P1,3,\nb,P1,31.5,\nc,X9,2,\nd,H1,,\ne,H1,4,eagle's nest\na,P1,3,\nf,H2,30,\n"
-    add_rows("nests", rows)
-    expect run_command("lines nests rates --width 30").stdout == """
-      DENSITY PER KM²
-      Habitat  Nests  Orangutans  95% range  Largest uncertainty
-      Peat         -           -          -  -
-      Hill         -           -          -  -
+const saved_reports = embed "command/reports/"
 
-      NOTES
-      Peat: no estimate, since the whole survey has fewer than the 60 nests that a curve needs.
-      Hill: no estimate, since the whole survey has fewer than the 60 nests that a curve needs.
-      Records with no distance or no known line: 2. Without them, density may be too low.
+// A test first expects the lines that it's about, and then holds the rest to a saved report.
+pub fn saved_report(name: Str) -> Text {
+  saved =
+    saved_reports.first_where(file => file.0 == "{name}.txt") else panic("there's no such report")
+  saved.1.utf8_lossy()
+}
 
-      SURVEY
-      Nest records: 7 (2 counted, 5 excluded)
-      Strip: 30 m on each side of the line
-      Habitat  Lines  With no nests     km  Nests
-      Peat         2              1  2.500      1
-      Hill         2              1  3.000      1
+// A comparison has most headings twice, and this takes the first.
+fn lines_under(heading: Str, ran: CommandResult) -> List<Text> {
+  printed = "\n{ran.stdout}"
+  (_, some(rest)) = printed.cut_text("\n{heading}\n") else return []
+  rest.cut_text("\n\n").0.lines().map(line => Text(line))
+}
 
-      VISIBILITY CURVES
-      None.
+pub fn notes_in(ran: CommandResult) -> List<Text> { lines_under("NOTES", ran) }
 
-      EXCLUDED NESTS
-      Row  Nest  Reason
-        3  b     outside the strip, at 31.5 m
-        4  c     its line isn't in the lines file
-        5  d     no distance was recorded
-        6  e     excluded by the team: eagle's nest
-        7  a     already counted in row 2
-
-      """
-  })
+// The rows of a table, with one space between their cells.
+pub fn rows_in(ran: CommandResult, heading: Str) -> List<Text> {
+  lines_under(heading, ran).map(line => line.words().list().join(" "))
 }
 
 test "a mistake is reported with its file and row" with scenarios {
@@ -142,63 +131,6 @@ test "one nest in a long walk isn't shown as none" with scenarios {
   })
 }
 
-fn success(stdout: Str) -> CommandResult { CommandResult { exit_code: 0, stdout } }
-
-test "a nest with \"no\" under exclude is counted, and other text still excludes" with scenarios {
-  with_survey(samples.small_peat, () => {
-    for word in ["no", " No ", "N", "FALSE", "0", "NA", "n/a", "-"] {
-      edit_file("nests", text => text.replace_first(",\n", ",{word}\n"))
-    }
-
-    add_rows("nests", "x1,P1,3,yes\nx2,P1,4,no leaves left\nx3,P2,5,1\nx4,P2,,no\nx5,P3,31,no\n")
-    add_rows("nests", "p1,P1,0.4,\n")
-    expect run_command("lines nests rates {small}") == success("""
-      DENSITY PER KM²
-      Habitat  Nests  Orangutans     95% range  Largest uncertainty
-      Peat       129        0.50  0.28 to 0.92  nest counts on the lines (47%)
-
-      NOTES
-      Records with no distance or no known line: 1. Without them, density may be too low.
-
-      SURVEY
-      Nest records: 30 (24 counted, 6 excluded)
-      Strip: 25 m on each side of the line
-      Habitat  Lines  With no nests     km  Nests
-      Peat         6              0  6.000     24
-
-      VISIBILITY CURVES
-      Fitted to  Nests  Curve         AIC  Support  Nests seen
-      Peat          24  half-normal  -2.7      40%         63%
-      Peat          24  hazard-rate  -0.9      16%         64%
-      Peat          24  cosine       -2.9      44%         62%  chosen
-
-      EXCLUDED NESTS
-      Row  Nest  Reason
-       26  x1    excluded by the team: yes
-       27  x2    excluded by the team: no leaves left
-       28  x3    excluded by the team: 1
-       29  x4    no distance was recorded
-       30  x5    outside the strip, at 31 m
-       31  p1    already counted in row 2
-
-      """)
-  })
-}
-
-test "\"no\" under exclude doesn't settle which of two places a nest is in" with scenarios {
-  with_survey(samples.small_peat, () => {
-    add_rows("nests", "p1,P2,9,no\n")
-    advice = "rename one, or give one a reason under exclude"
-    expect run_command("lines nests rates {small}")
-      == refusal("nests, row 26: nest p1 is somewhere else in row 2: {advice}")
-  })
-}
-
-fn notes_in(report: Str) -> List<Text> {
-  (_, some(rest)) = report.cut_text("\nNOTES\n") else return []
-  rest.cut_text("\n\n").0.lines().map(line => Text(line))
-}
-
 test "a very wide range is explained, with or without areas, unless no nest was seen"
     with scenarios {
   with_survey("{samples.small_peat} {dealt("Tiny", 2, "5")} {dealt("Empty", 2)}", () => {
@@ -245,14 +177,14 @@ test "a very wide range is explained, with or without areas, unless no nest was 
 
       """)
 
-    expect notes_in(run_command("lines nests rates {small}").stdout) == notes_in(with_areas.stdout)
+    expect notes_in(run_command("lines nests rates {small}")) == notes_in(with_areas)
   })
 }
 
 test "a habitat with its own curve can have a very wide range too" with scenarios {
   with_survey(samples.peat_and_bare_hill(70), () => {
     edit_file("nests", text => text.replace("P2", "P1"))
-    expect notes_in(run_command("lines nests rates").stdout)
+    expect notes_in(run_command("lines nests rates"))
       .has("Peat: its range is very wide, which widens any total too. More lines would narrow it.")
   })
 }
@@ -402,7 +334,7 @@ test "a habitat with its own curve isn't warned of, however near its nests are" 
 test "a habitat with no estimate isn't warned of, however far its nests are" with scenarios {
   with_survey(samples.peat_and_bare_hill(30), () => {
     add_rows("nests", "h1,H1,29,\nh2,H2,30,\n")
-    expect notes_in(run_command("lines nests rates --width 30").stdout)
+    expect notes_in(run_command("lines nests rates --width 30"))
       .all(note => { note.contains("no estimate") })
   })
 }
@@ -410,108 +342,13 @@ test "a habitat with no estimate isn't warned of, however far its nests are" wit
 test "a habitat's notes come in order" with scenarios {
   with_survey(samples.peat_and_bare_hill(70), () => {
     add_rows("nests", List.filled_by(30, at => "z{at},P1,0,\n").join("") + "h,H1,40,\n")
-    notes = notes_in(run_command("lines nests rates --width 40").stdout)
+    notes = notes_in(run_command("lines nests rates --width 40"))
     expect notes.filter_map(note => note.cut(',').0.strip_prefix("Hill: ")) == [
       "it has fewer than 60 nests",
       "its nests are farther from the line than the rest",
       "its curve fits poorly",
       "its range is very wide",
     ]
-  })
-}
-
-// With so few values, rows often repeat one another. X9 isn't in the lines file.
-type LineName = p1 | p2 | h1 | x9
-
-table Place | cell: Str {
-  blank     | ""
-  near      | "3"
-  edge      | "30.0"
-  beyond    | "30.001"
-}
-
-type NestName = a | b | c | d | e
-
-data Record {
-  name: NestName,
-  line: LineName,
-  place: Place,
-  is_struck_out: Bool,
-  is_upper_case: Bool,
-}
-
-type Records = List<Record> where it.size <= 8
-
-fn Record.is_usable(self) -> Bool { not @is_struck_out and @line != :x9 and @place != :blank }
-
-// Why the record at `at` is left out, going by README.md and NOTES.md alone.
-fn plain_reason(records: [Record], at: Int) -> Text? {
-  record = records[at]
-  if record.is_struck_out { return "excluded by the team: bear" }
-  if record.line == :x9 { return "its line isn't in the lines file" }
-  if record.place == :blank { return "no distance was recorded" }
-  if record.place == :beyond { return "outside the strip, at 30.001 m" }
-  first = try records[..at].find_where(other => other.name == record.name and other.is_usable())
-  "already counted in row {first + 2}"
-}
-
-fn has_a_nest_in_two_places(records: [Record]) -> Bool {
-  usable = records.filter(record => record.is_usable())
-  usable.any(a => usable.any(b => a.name == b.name and (a.line, a.place) != (b.line, b.place)))
-}
-
-// What's said of a habitat that has these records, before the note that it has no estimate.
-fn plain_warnings(habitat: Str, records: [Record]) -> List<Text> {
-  struck_out = records.count(record => record.is_struck_out)
-  if F64(struck_out) <= F64(records.size) / 3.0 { return [] }
-  share = "{struck_out} of its {records.size} records"
-  ["{habitat}: the team excluded {share}. Check the exclude column."]
-}
-
-test "the report accounts for any records as a plain reading of the rules does" (records: Records)
-    with scenarios {
-  var rows = "", exclusions = List<Text>(), counts = [0; 4]
-  for at, record in records {
-    name: Text = if record.is_upper_case {
-      record.name.name.upper_ascii()
-    } else {
-      record.name.name
-    }
-
-    why = if record.is_struck_out { "bear" } else { "" }
-    rows.add("{name},{record.line.name},{record.place.cell},{why}\n")
-    if plain_reason(records, at) is some(reason) {
-      exclusions.push("{at + 2} {name} {reason}")
-    } else {
-      counts[Int(record.line)] += 1
-    }
-  }
-
-  [p1, p2, h1, _] = counts
-  with_survey(samples.peat_and_bare_hill(), () => {
-    add_rows("nests", rows)
-    ran = run_command("lines nests rates --width 30")
-    if has_a_nest_in_two_places(records) {
-      expect ran.exit_code == 2 and ran.stderr.contains("is somewhere else")
-      return
-    }
-
-    printed = ran.stdout.lines().map(line => line.words().list().join(" "))
-    expect printed.has(
-      "Nest records: {records.size} ({p1 + p2 + h1} counted, {exclusions.size} excluded)"
-    )
-    expect printed.has("Peat 2 {Int(p1 == 0) + Int(p2 == 0)} 2.500 {p1 + p2}")
-    expect printed.has("Hill 2 {Int(h1 == 0) + 1} 3.000 {h1}")
-    heading = printed.find("EXCLUDED NESTS") else panic("there's no list")
-    expect printed[heading + 2..] == exclusions
-
-    for (habitat, own) in [
-      ("Peat", records.filter(record => record.line is :p1 | :p2)),
-      ("Hill", records.filter(record => record.line == :h1)),
-    ] {
-      notes = notes_in(ran.stdout).filter(note => note.starts_with(habitat))
-      expect notes[..notes.size - 1] == plain_warnings(habitat, own)
-    }
   })
 }
 
@@ -1027,7 +864,7 @@ test "a group with too few nests only adds its notes, and a blank column adds no
   survey = "{samples.one_line_of_peat} H1,Hill,1,Thick 0.5 1.4 2.6 3.9 0.1 0.8 S1,Scrub,1,Thick 2.2"
   with_survey(survey, () => {
     var grouped = run_command("lines nests rates {small}")
-    expect notes_in(grouped.stdout)
+    expect notes_in(grouped)
       .has("Hill: it has fewer than 20 nests, so it uses the whole survey's visibility curve.")
 
     for habitat in ["Hill", "Scrub"] {
@@ -1048,8 +885,7 @@ test "a group whose nests determine no curve gives no estimate" with scenarios {
   with_survey("{samples.one_line_of_peat} H1,Hill,1,Thick {zeros} S1,Scrub,1,Thick {zeros}", () => {
     ran = run_command("lines nests rates {small}")
     expect ran.exit_code == 1
-    expect notes_in(ran.stdout)
-      .has("Hill: no estimate, since no curve can be fitted to the distances.")
+    expect notes_in(ran).has("Hill: no estimate, since no curve can be fitted to the distances.")
     expect ran.stdout.contains("Group Thick") and not ran.stdout.contains("Whole survey")
   })
 }
@@ -1334,77 +1170,6 @@ test "each change of source stretches Overall too, and a real fall still shows" 
 
       EXCLUDED NESTS
       None.
-
-      """)
-  })
-}
-
-test "a habitat's first note says if the team excluded over a third of its records" with scenarios {
-  written = """
-    {samples.open_peat}
-    L1,Lowland,1 10.1:none 21.2:none 0.6:none 12.0:none
-    L2,Lowland,1 7.0:none 8.5:none 4.3:none
-    L3,Lowland,1 17.0:none 5.6:none 1.8:none 14.2:none 3.0:none
-    H1,Hill,1 6.3:squirrel 9.3:no
-    H2,Hill,1 18.8:old
-    H3,Hill,1 1.2 13.0 3.7
-    S1,Scrub,1 6.7 14.8:no 2.7
-    S2,Scrub,1 11.5 19.9
-    S3,Scrub,1 :0.9 :8.9 :4.6
-    """
-  with_survey(written, () => {
-    expect run_command("lines nests rates {small}") == success("""
-      DENSITY PER KM²
-      Habitat  Nests  Orangutans     95% range  Largest uncertainty
-      Peat       345        1.35  0.78 to 2.34  nest counts on the lines (39%)
-      Lowland      0        0.00  0.00 to 0.25  nest counts on the lines (100%)
-      Hill        46        0.18  0.02 to 1.79  nest counts on the lines (91%)
-      Scrub       57        0.22  0.04 to 1.37  nest counts on the lines (87%)
-
-      NOTES
-      Lowland: the team excluded 12 of its 12 records. Check the exclude column.
-      Lowland: it has fewer than 20 nests, so it uses the whole survey's visibility curve.
-      Hill: it has fewer than 20 nests, so it uses the whole survey's visibility curve.
-      Scrub: the team excluded 3 of its 8 records. Check the exclude column.
-      Scrub: it has fewer than 20 nests, so it uses the whole survey's visibility curve.
-
-      SURVEY
-      Nest records: 66 (49 counted, 17 excluded)
-      Strip: 25 m on each side of the line
-      Habitat  Lines  With no nests     km  Nests
-      Peat         4              0  4.000     40
-      Lowland      3              3  3.000      0
-      Hill         3              1  3.000      4
-      Scrub        3              1  3.000      5
-
-      VISIBILITY CURVES
-      Fitted to     Nests  Curve          AIC  Support  Nests seen
-      Peat             40  half-normal   -9.6      44%         58%  chosen
-      Peat             40  hazard-rate   -7.4      15%         62%
-      Peat             40  cosine        -9.5      42%         58%
-      Whole survey     49  half-normal  -12.0      45%         58%  chosen
-      Whole survey     49  hazard-rate   -9.7      14%         66%
-      Whole survey     49  cosine       -11.8      41%         58%
-
-      EXCLUDED NESTS
-      Row  Nest  Reason
-       42  l1    excluded by the team: none
-       43  l2    excluded by the team: none
-       44  l3    excluded by the team: none
-       45  l4    excluded by the team: none
-       46  l5    excluded by the team: none
-       47  l6    excluded by the team: none
-       48  l7    excluded by the team: none
-       49  l8    excluded by the team: none
-       50  l9    excluded by the team: none
-       51  l10   excluded by the team: none
-       52  l11   excluded by the team: none
-       53  l12   excluded by the team: none
-       54  h1    excluded by the team: squirrel
-       56  h3    excluded by the team: old
-       65  s6    excluded by the team: 0.9
-       66  s7    excluded by the team: 8.9
-       67  s8    excluded by the team: 4.6
 
       """)
   })
