@@ -1,7 +1,7 @@
 // Runs the real main on a simulated machine. These helpers serve the tests in command/ too, which
 // has a file for each subject.
 import server/scenarios { CommandResult, read_file, run_command, write_file }
-import ./notation { dealt, in_group }
+import ./notation { in_group }
 import ./samples
 
 // Plays a scene on a machine that has this survey in the files lines, nests and rates.
@@ -102,253 +102,12 @@ test "a small survey has no estimate unless the minimum is lowered, which only g
   })
 }
 
-test "a survey with no nests, or all at one distance, has no estimate" with scenarios {
-  with_survey(samples.peat_and_bare_hill(), () => {
-    expect run_command("lines nests rates").exit_code == 1
-
-    add_rows("nests", List.filled_by(60, at => "n{at},P1,0,\n").join(""))
-    on_the_line = run_command("lines nests rates")
-    expect on_the_line.exit_code == 1
-    expect on_the_line.stdout.contains("Peat: no estimate, since no curve can be fitted")
-  })
-}
-
-test "a heap of zeros, and a habitat with one line, each get a warning" with scenarios {
-  with_survey("{samples.peat_and_bare_hill(70)} K1,Karst,1", () => {
-    add_rows("nests", List.filled_by(30, at => "z{at},P1,0,\n").join(""))
-    printed = run_command("lines nests rates").stdout
-    expect printed.contains("Peat: its curve fits poorly")
-    expect printed.contains("Karst: no range") and not printed.contains("Peat: no range")
-  })
-}
-
 test "one nest in a long walk isn't shown as none" with scenarios {
   with_survey("{samples.peat_and_bare_hill(70)} K1,Karst,100 3", () => {
     printed = run_command("lines nests rates").stdout
     row = printed.lines().first_where(line => line.starts_with("Karst"))
       else panic("there's no row")
     expect row.words().get(1) == "0.2"
-  })
-}
-
-test "a very wide range is explained, with or without areas, unless no nest was seen"
-    with scenarios {
-  with_survey("{samples.small_peat} {dealt("Tiny", 2, "5")} {dealt("Empty", 2)}", () => {
-    write_file("areas", "habitat,area_km2\nPeat,400\nTiny,10\nEmpty,10\n")
-    with_areas = run_command("lines nests rates {small} --areas areas")
-    expect with_areas == success("""
-      DENSITY PER KM²
-      Habitat  Nests  Orangutans           95% range  Largest uncertainty
-      Peat       129        0.50        0.28 to 0.92  nest counts on the lines (47%)
-      Tiny        16        0.06  0.000009 to 455.45  nest counts on the lines (96%)
-      Empty        0        0.00        0.00 to 0.36  nest counts on the lines (100%)
-
-      POPULATION
-      Habitat  Orangutans        95% range  Largest uncertainty
-      Peat            202       110 to 370  nest counts on the lines (47%)
-      Tiny            0.6  0.00009 to 4555  nest counts on the lines (96%)
-      Empty             0           0 to 4  nest counts on the lines (100%)
-      Total           203      110 to 4784  nest counts on the lines (94%)
-
-      NOTES
-      Tiny: it has fewer than 20 nests, so it uses the whole survey's visibility curve.
-      Tiny: its range is very wide, which widens any total too. More lines would narrow it.
-      Empty: it has fewer than 20 nests, so it uses the whole survey's visibility curve.
-
-      SURVEY
-      Nest records: 25 (25 counted, 0 excluded)
-      Strip: 25 m on each side of the line
-      Habitat  Lines  With no nests     km  Nests
-      Peat         6              0  6.000     24
-      Tiny         2              1  2.000      1
-      Empty        2              2  2.000      0
-
-      VISIBILITY CURVES
-      Fitted to     Nests  Curve         AIC  Support  Nests seen
-      Peat             24  half-normal  -2.7      40%         63%
-      Peat             24  hazard-rate  -0.9      16%         64%
-      Peat             24  cosine       -2.9      44%         62%  chosen
-      Whole survey     25  half-normal  -3.5      39%         62%
-      Whole survey     25  hazard-rate  -1.8      17%         62%
-      Whole survey     25  cosine       -3.7      44%         61%  chosen
-
-      EXCLUDED NESTS
-      None.
-
-      """)
-
-    expect notes_in(run_command("lines nests rates {small}")) == notes_in(with_areas)
-  })
-}
-
-test "a habitat with its own curve can have a very wide range too" with scenarios {
-  with_survey(samples.peat_and_bare_hill(70), () => {
-    edit_file("nests", text => text.replace("P2", "P1"))
-    expect notes_in(run_command("lines nests rates"))
-      .has("Peat: its range is very wide, which widens any total too. More lines would narrow it.")
-  })
-}
-
-test "a habitat that borrows a curve is warned of if its nests are nearer" with scenarios {
-  with_survey("{samples.small_peat} {dealt("Hill", 6, "0.5 1.4 2.6 3.9 5.8 6.7")} 40", () => {
-    expect run_command("lines nests rates {small}") == success("""
-      DENSITY PER KM²
-      Habitat  Nests  Orangutans     95% range  Largest uncertainty
-      Peat       129        0.50  0.28 to 0.92  nest counts on the lines (47%)
-      Hill        35        0.14  0.05 to 0.37  nest counts on the lines (82%)
-
-      NOTES
-      Hill: it has fewer than 20 nests, so it uses the whole survey's visibility curve.
-      Hill: its nests are nearer to the line than the rest, so its estimate and range may be too low.
-
-      SURVEY
-      Nest records: 31 (30 counted, 1 excluded)
-      Strip: 25 m on each side of the line
-      Habitat  Lines  With no nests     km  Nests
-      Peat         6              0  6.000     24
-      Hill         6              0  6.000      6
-
-      VISIBILITY CURVES
-      Fitted to     Nests  Curve         AIC  Support  Nests seen
-      Peat             24  half-normal  -2.7      40%         63%
-      Peat             24  hazard-rate  -0.9      16%         64%
-      Peat             24  cosine       -2.9      44%         62%  chosen
-      Whole survey     30  half-normal  -8.4      37%         55%
-      Whole survey     30  hazard-rate  -7.3      22%         51%
-      Whole survey     30  cosine       -8.6      41%         57%  chosen
-
-      EXCLUDED NESTS
-      Row  Nest  Reason
-       32  h7    outside the strip, at 40 m
-
-      """)
-  })
-}
-
-test "nests that are only as much nearer as luck allows get no warning" with scenarios {
-  with_survey("{samples.small_peat} {dealt("Hill", 6, "0.5 1.4 2.6 3.9 5.8 7.2")} 40", () => {
-    expect run_command("lines nests rates {small}") == success("""
-      DENSITY PER KM²
-      Habitat  Nests  Orangutans     95% range  Largest uncertainty
-      Peat       129        0.50  0.28 to 0.92  nest counts on the lines (47%)
-      Hill        35        0.14  0.05 to 0.37  nest counts on the lines (82%)
-
-      NOTES
-      Hill: it has fewer than 20 nests, so it uses the whole survey's visibility curve.
-
-      SURVEY
-      Nest records: 31 (30 counted, 1 excluded)
-      Strip: 25 m on each side of the line
-      Habitat  Lines  With no nests     km  Nests
-      Peat         6              0  6.000     24
-      Hill         6              0  6.000      6
-
-      VISIBILITY CURVES
-      Fitted to     Nests  Curve         AIC  Support  Nests seen
-      Peat             24  half-normal  -2.7      40%         63%
-      Peat             24  hazard-rate  -0.9      16%         64%
-      Peat             24  cosine       -2.9      44%         62%  chosen
-      Whole survey     30  half-normal  -8.3      38%         55%
-      Whole survey     30  hazard-rate  -7.2      21%         52%
-      Whole survey     30  cosine       -8.5      41%         57%  chosen
-
-      EXCLUDED NESTS
-      Row  Nest  Reason
-       32  h7    outside the strip, at 40 m
-
-      """)
-  })
-}
-
-test "a habitat that borrows a curve is warned of if its nests are farther" with scenarios {
-  with_survey("{samples.small_peat} B1,Burnt,1 13.5 17.9 20.4 23.1", () => {
-    expect run_command("lines nests rates {small}") == success("""
-      DENSITY PER KM²
-      Habitat  Nests  Orangutans     95% range  Largest uncertainty
-      Peat       129        0.50  0.28 to 0.92  nest counts on the lines (47%)
-      Burnt      108        0.42             -  -
-
-      NOTES
-      Burnt: it has fewer than 20 nests, so it uses the whole survey's visibility curve.
-      Burnt: its nests are farther from the line than the rest, so its estimate and range may be too high.
-      Burnt: no range, since one line can't show how much nest counts vary.
-
-      SURVEY
-      Nest records: 28 (28 counted, 0 excluded)
-      Strip: 25 m on each side of the line
-      Habitat  Lines  With no nests     km  Nests
-      Peat         6              0  6.000     24
-      Burnt        1              0  1.000      4
-
-      VISIBILITY CURVES
-      Fitted to     Nests  Curve         AIC  Support  Nests seen
-      Peat             24  half-normal  -2.7      40%         63%
-      Peat             24  hazard-rate  -0.9      16%         64%
-      Peat             24  cosine       -2.9      44%         62%  chosen
-      Whole survey     28  half-normal   0.3      42%         77%
-      Whole survey     28  hazard-rate   2.5      14%         81%
-      Whole survey     28  cosine        0.2      44%         74%  chosen
-
-      EXCLUDED NESTS
-      None.
-
-      """)
-  })
-}
-
-test "a habitat with its own curve isn't warned of, however near its nests are" with scenarios {
-  distances = """
-    0.2 0.6 0.9 1.3 1.7 2.0 2.3 2.7 3.0 3.4 3.9 4.2
-    4.7 5.1 5.6 6.1 6.7 7.3 7.9 8.7 9.5 10.6 11.8 13.4
-    """
-  with_survey("{samples.small_peat} {dealt("Hill", 6, distances)}", () => {
-    expect run_command("lines nests rates {small}") == success("""
-      DENSITY PER KM²
-      Habitat  Nests  Orangutans     95% range  Largest uncertainty
-      Peat       129        0.50  0.28 to 0.92  nest counts on the lines (47%)
-      Hill       253        0.99  0.50 to 1.97  nest counts on the lines (34%)
-
-      SURVEY
-      Nest records: 48 (48 counted, 0 excluded)
-      Strip: 25 m on each side of the line
-      Habitat  Lines  With no nests     km  Nests
-      Peat         6              0  6.000     24
-      Hill         6              0  6.000     24
-
-      VISIBILITY CURVES
-      Fitted to  Nests  Curve          AIC  Support  Nests seen
-      Peat          24  half-normal   -2.7      40%         63%
-      Peat          24  hazard-rate   -0.9      16%         64%
-      Peat          24  cosine        -2.9      44%         62%  chosen
-      Hill          24  half-normal  -29.4      79%         32%  chosen
-      Hill          24  hazard-rate  -26.4      18%         41%
-      Hill          24  cosine       -23.2       4%         50%
-
-      EXCLUDED NESTS
-      None.
-
-      """)
-  })
-}
-
-test "a habitat with no estimate isn't warned of, however far its nests are" with scenarios {
-  with_survey(samples.peat_and_bare_hill(30), () => {
-    add_rows("nests", "h1,H1,29,\nh2,H2,30,\n")
-    expect notes_in(run_command("lines nests rates --width 30"))
-      .all(note => { note.contains("no estimate") })
-  })
-}
-
-test "a habitat's notes come in order" with scenarios {
-  with_survey(samples.peat_and_bare_hill(70), () => {
-    add_rows("nests", List.filled_by(30, at => "z{at},P1,0,\n").join("") + "h,H1,40,\n")
-    notes = notes_in(run_command("lines nests rates --width 40"))
-    expect notes.filter_map(note => note.cut(',').0.strip_prefix("Hill: ")) == [
-      "it has fewer than 60 nests",
-      "its nests are farther from the line than the rest",
-      "its curve fits poorly",
-      "its range is very wide",
-    ]
   })
 }
 
@@ -945,51 +704,6 @@ test "eighty metres of empty lines don't turn unclear into fell" with scenarios 
       Peat         190  half-normal  -92.0      53%         50%  chosen
       Peat         190  hazard-rate  -88.3       8%         54%
       Peat         190  cosine       -91.4      39%         53%
-
-      EXCLUDED NESTS
-      None.
-
-      """)
-  })
-}
-
-test "lines that count as one give no range, and the notes say why" with scenarios {
-  with_survey(samples.unequal_lines, () => {
-    expect run_command("lines nests rates {small}") == success("""
-      DENSITY PER KM²
-      Habitat  Nests  Orangutans     95% range  Largest uncertainty
-      Peat       181        0.71             -  -
-      Swamp      250        0.98  0.49 to 1.97  nest counts on the lines (41%)
-      Hill       245        0.96             -  -
-      Ridge      156        0.61  0.29 to 1.30  nest counts on the lines (43%)
-
-      NOTES
-      Peat: no range, since one line is most of its distance.
-      Hill: no range, since one line is most of its distance.
-
-      SURVEY
-      Nest records: 128 (128 counted, 0 excluded)
-      Strip: 25 m on each side of the line
-      Habitat  Lines  With no nests      km  Nests
-      Peat         9              8  10.080     45
-      Swamp        2              0   4.700     29
-      Hill         2              0   4.800     29
-      Ridge        5              0   6.500     25
-
-      VISIBILITY CURVES
-      Fitted to  Nests  Curve          AIC  Support  Nests seen
-      Peat          45  half-normal  -20.4      45%         49%  chosen
-      Peat          45  hazard-rate  -17.9      13%         55%
-      Peat          45  cosine       -20.2      41%         52%
-      Swamp         29  half-normal  -12.5      44%         49%  chosen
-      Swamp         29  hazard-rate  -10.1      14%         54%
-      Swamp         29  cosine       -12.3      42%         52%
-      Hill          29  half-normal  -12.5      44%         49%  chosen
-      Hill          29  hazard-rate  -10.1      14%         54%
-      Hill          29  cosine       -12.3      42%         52%
-      Ridge         25  half-normal  -10.6      44%         49%  chosen
-      Ridge         25  hazard-rate   -8.3      14%         54%
-      Ridge         25  cosine       -10.5      42%         52%
 
       EXCLUDED NESTS
       None.
