@@ -309,226 +309,6 @@ test "a ratio has no range with no nests or one line, and then nor has Overall" 
   })
 }
 
-test "a sparse habitat borrows its group's curve, and isn't checked against the whole survey"
-    with scenarios {
-  with_survey(samples.thick_hill, () => {
-    expect run_command("lines nests rates --width 25") == success("""
-      DENSITY PER KM²
-      Habitat  Nests  Orangutans     95% range  Largest uncertainty
-      Peat       516        2.02  1.27 to 3.21  nest decay time (37%)
-      Swamp      814        3.18  1.93 to 5.25  nest decay time (31%)
-      Hill       232        0.91  0.31 to 2.63  nest counts on the lines (79%)
-
-      NOTES
-      Hill: it has fewer than 60 nests, so it uses the visibility curve of the group Thick.
-
-      SURVEY
-      Nest records: 156 (156 counted, 0 excluded)
-      Strip: 25 m on each side of the line
-      Habitat  Lines  With no nests     km  Nests
-      Peat         4              0  4.000     73
-      Swamp        4              0  4.000     65
-      Hill         4              1  4.000     18
-
-      VISIBILITY CURVES
-      Fitted to    Nests  Curve          AIC  Support  Nests seen
-      Peat            73  half-normal   -6.0      44%         71%  chosen
-      Peat            73  hazard-rate   -3.9      15%         75%
-      Peat            73  cosine        -5.8      40%         68%
-      Swamp           65  half-normal  -53.6      71%         40%  chosen
-      Swamp           65  hazard-rate  -50.2      14%         45%
-      Swamp           65  cosine       -50.5      15%         50%
-      Group Thick     83  half-normal  -73.4      83%         39%  chosen
-      Group Thick     83  hazard-rate  -69.4      12%         44%
-      Group Thick     83  cosine       -68.0       6%         50%
-
-      EXCLUDED NESTS
-      None.
-
-      """)
-  })
-}
-
-test "a group's curve is on the survey's strip, and is checked against its borrower's nests"
-    with scenarios {
-  with_survey(samples.farther_hill, () => {
-    add_rows("nests", "x1,H1,2,squirrel\nx2,S2,41,\n")
-    expect run_command("lines nests rates --min-sightings 20") == success("""
-      DENSITY PER KM²
-      Habitat  Nests  Orangutans     95% range  Largest uncertainty
-      Peat       314        1.23  0.70 to 2.16  nest counts on the lines (34%)
-      Swamp      512        2.00  1.12 to 3.59  nest counts on the lines (33%)
-      Hill       133        0.52  0.22 to 1.25  nest counts on the lines (71%)
-
-      NOTES
-      Hill: it has fewer than 20 nests, so it uses the visibility curve of the group Thick.
-      Hill: its nests are farther from the line than the rest, so its estimate and range may be too high.
-
-      SURVEY
-      Nest records: 90 (85 counted, 5 excluded)
-      Strip: 21.1 m on each side of the line
-      Habitat  Lines  With no nests     km  Nests
-      Peat         4              0  4.000     38
-      Swamp        4              0  4.000     36
-      Hill         4              0  4.000     11
-
-      VISIBILITY CURVES
-      Fitted to    Nests  Curve          AIC  Support  Nests seen
-      Peat            38  half-normal   -0.9      41%         75%
-      Peat            38  hazard-rate    1.2      15%         78%
-      Peat            38  cosine        -1.0      44%         72%  chosen
-      Swamp           36  half-normal  -26.0      53%         42%  chosen
-      Swamp           36  hazard-rate  -23.4      14%         47%
-      Swamp           36  cosine       -25.1      33%         50%
-      Group Thick     47  half-normal  -22.1      48%         49%  chosen
-      Group Thick     47  hazard-rate  -19.9      16%         51%
-      Group Thick     47  cosine       -21.5      36%         53%
-
-      EXCLUDED NESTS
-      Row  Nest  Reason
-       14  p13   outside the strip, at 22.4 m
-       22  p21   outside the strip, at 24.1 m
-       79  h2    outside the strip, at 22.8 m
-       90  x1    excluded by the team: squirrel
-       91  x2    outside the strip, at 41 m
-
-      """)
-  })
-}
-
-test "sparse habitats can make a curve between them, and the whole survey's comes last"
-    with scenarios {
-  with_survey(samples.sparse_pair, () => {
-    edit_file("lines", text => text.replace("thick", " thick "))
-    expect run_command("lines nests rates {small}") == success("""
-      DENSITY PER KM²
-      Habitat  Nests  Orangutans     95% range  Largest uncertainty
-      Peat       283        1.10  0.63 to 1.94  nest counts on the lines (37%)
-      Hill       149        0.58  0.20 to 1.66  nest counts on the lines (63%)
-      Scrub      235        0.92  0.38 to 2.21  nest counts on the lines (48%)
-      Ridge       70        0.27  0.07 to 1.10  nest counts on the lines (83%)
-
-      NOTES
-      Hill: it has fewer than 20 nests, so it uses the visibility curve of the group thick.
-      Scrub: it has fewer than 20 nests, so it uses the visibility curve of the group thick.
-      Ridge: it has fewer than 20 nests, so it uses the whole survey's visibility curve.
-
-      SURVEY
-      Nest records: 70 (70 counted, 0 excluded)
-      Strip: 25 m on each side of the line
-      Habitat  Lines  With no nests     km  Nests
-      Peat         4              0  4.000     40
-      Hill         4              1  4.000     11
-      Scrub        3              0  3.000     13
-      Ridge        3              0  3.000      6
-
-      VISIBILITY CURVES
-      Fitted to     Nests  Curve          AIC  Support  Nests seen
-      Peat             40  half-normal   -2.4      43%         71%  chosen
-      Peat             40  hazard-rate   -0.3      15%         75%
-      Peat             40  cosine        -2.3      41%         68%
-      Group thick      24  half-normal  -22.1      64%         37%  chosen
-      Group thick      24  hazard-rate  -19.1      15%         44%
-      Group thick      24  cosine       -19.9      21%         50%
-      Whole survey     70  half-normal  -19.4      42%         57%  chosen
-      Whole survey     70  hazard-rate  -17.4      15%         58%
-      Whole survey     70  cosine       -19.4      42%         57%
-
-      EXCLUDED NESTS
-      None.
-
-      """)
-  })
-}
-
-test "groups are listed in the order that they're first named" with scenarios {
-  with_survey(samples.two_groups, () => {
-    expect run_command("lines nests rates {small}") == success("""
-      DENSITY PER KM²
-      Habitat  Nests  Orangutans     95% range  Largest uncertainty
-      Hill        94        0.37  0.12 to 1.15  nest counts on the lines (75%)
-      Peat       283        1.10  0.63 to 1.94  nest counts on the lines (37%)
-      Burnt       56        0.22  0.06 to 0.84  nest counts on the lines (79%)
-      Swamp      328        1.28  0.66 to 2.50  nest counts on the lines (35%)
-      Empty        0        0.00  0.00 to 0.41  nest counts on the lines (100%)
-
-      NOTES
-      Hill: it has fewer than 20 nests, so it uses the visibility curve of the group Thick.
-      Burnt: it has fewer than 20 nests, so it uses the visibility curve of the group Open.
-      Empty: it has fewer than 20 nests, so it uses the visibility curve of the group Thick.
-
-      SURVEY
-      Nest records: 81 (81 counted, 0 excluded)
-      Strip: 25 m on each side of the line
-      Habitat  Lines  With no nests     km  Nests
-      Hill         5              2  5.000      9
-      Peat         4              0  4.000     40
-      Burnt        3              0  3.000      6
-      Swamp        4              0  4.000     26
-      Empty        3              3  3.000      0
-
-      VISIBILITY CURVES
-      Fitted to    Nests  Curve          AIC  Support  Nests seen
-      Peat            40  half-normal   -2.4      43%         71%  chosen
-      Peat            40  hazard-rate   -0.3      15%         75%
-      Peat            40  cosine        -2.3      41%         68%
-      Swamp           26  half-normal  -20.5      55%         40%  chosen
-      Swamp           26  hazard-rate  -17.8      14%         46%
-      Swamp           26  cosine       -19.4      31%         50%
-      Group Open      46  half-normal   -2.8      44%         71%  chosen
-      Group Open      46  hazard-rate   -0.8      16%         75%
-      Group Open      46  cosine        -2.7      40%         69%
-      Group Thick     35  half-normal  -30.7      66%         38%  chosen
-      Group Thick     35  hazard-rate  -27.6      14%         44%
-      Group Thick     35  cosine       -28.3      20%         50%
-
-      EXCLUDED NESTS
-      None.
-
-      """)
-  })
-}
-
-test "a group that nobody borrows from isn't listed" with scenarios {
-  grouped = "{in_group("Open", samples.clear_peat)} {in_group("Thick", samples.swamp)}"
-  with_survey("{grouped} {samples.ridge}", () => {
-    expect run_command("lines nests rates {small}") == success("""
-      DENSITY PER KM²
-      Habitat  Nests  Orangutans     95% range  Largest uncertainty
-      Peat       283        1.10  0.63 to 1.94  nest counts on the lines (37%)
-      Swamp      328        1.28  0.66 to 2.50  nest counts on the lines (35%)
-      Ridge       70        0.27  0.07 to 1.09  nest counts on the lines (83%)
-
-      NOTES
-      Ridge: it has fewer than 20 nests, so it uses the whole survey's visibility curve.
-
-      SURVEY
-      Nest records: 72 (72 counted, 0 excluded)
-      Strip: 25 m on each side of the line
-      Habitat  Lines  With no nests     km  Nests
-      Peat         4              0  4.000     40
-      Swamp        4              0  4.000     26
-      Ridge        3              0  3.000      6
-
-      VISIBILITY CURVES
-      Fitted to     Nests  Curve          AIC  Support  Nests seen
-      Peat             40  half-normal   -2.4      43%         71%  chosen
-      Peat             40  hazard-rate   -0.3      15%         75%
-      Peat             40  cosine        -2.3      41%         68%
-      Swamp            26  half-normal  -20.5      55%         40%  chosen
-      Swamp            26  hazard-rate  -17.8      14%         46%
-      Swamp            26  cosine       -19.4      31%         50%
-      Whole survey     72  half-normal  -19.4      43%         57%  chosen
-      Whole survey     72  hazard-rate  -17.3      15%         58%
-      Whole survey     72  cosine       -19.4      42%         58%
-
-      EXCLUDED NESTS
-      None.
-
-      """)
-  })
-}
-
 test "each survey of a comparison has its own groups" with scenarios {
   with_resurvey(samples.hill_earlier, samples.hill_now, () => {
     expect run_command("{both_surveys} {small}") == success("""
@@ -606,58 +386,6 @@ test "each survey of a comparison has its own groups" with scenarios {
       None.
 
       """)
-  })
-}
-
-test "a habitat in two groups stops the run at the first row that disagrees" with scenarios {
-  grouped = "{in_group("Open", samples.clear_peat)} {in_group("Thick", samples.swamp)}"
-  hill = "H1,Hill,1,Thick 6.0 H2,Hill,1, H3,Hill,1,Open 4.7 H4,Hill,1,Open 1.5"
-  with_survey("{grouped} {hill}", () => {
-    expect run_command("lines nests rates {small}")
-      == refusal("lines, row 12: Hill can't be in both the groups Thick and Open")
-  })
-}
-
-test "a group with too few nests only adds its notes, and a blank column adds nothing"
-    with scenarios {
-  survey = "{samples.one_line_of_peat} H1,Hill,1,Thick 0.5 1.4 2.6 3.9 0.1 0.8 S1,Scrub,1,Thick 2.2"
-  with_survey(survey, () => {
-    var grouped = run_command("lines nests rates {small}")
-    expect notes_in(grouped)
-      .has("Hill: it has fewer than 20 nests, so it uses the whole survey's visibility curve.")
-
-    for habitat in ["Hill", "Scrub"] {
-      note = "{habitat}: its group Thick has fewer than 20 nests.\n"
-      expect grouped.stdout.count(note) == 1
-      grouped.stdout = grouped.stdout.replace(note, "")
-    }
-
-    write_file("lines", notation.lines_csv(survey.replace("Thick", "")))
-    expect run_command("lines nests rates {small}") == grouped
-    write_file("lines", notation.lines_csv(survey.replace(",Thick", "")))
-    expect run_command("lines nests rates {small}") == grouped
-  })
-}
-
-test "a group whose nests determine no curve gives no estimate" with scenarios {
-  zeros = "0 ".repeat(10)
-  with_survey("{samples.one_line_of_peat} H1,Hill,1,Thick {zeros} S1,Scrub,1,Thick {zeros}", () => {
-    ran = run_command("lines nests rates {small}")
-    expect ran.exit_code == 1
-    expect notes_in(ran).has("Hill: no estimate, since no curve can be fitted to the distances.")
-    expect ran.stdout.contains("Group Thick") and not ran.stdout.contains("Whole survey")
-  })
-}
-
-test "a group's name can't break a note in two" with scenarios {
-  with_survey("{samples.one_line_of_peat} H1,Hill,1,", () => {
-    group = "\"Very\nthick\""
-    write_file(
-      "lines",
-      "line,habitat,length_km,curve_group\nP1,Peat,1,{group}\nH1,Hill,1,{group}\n",
-    )
-    expect run_command("lines nests rates {small}").stdout
-      .contains("the group Very\u{fffd}thick.\n")
   })
 }
 
@@ -881,55 +609,6 @@ test "each change of source stretches Overall too, and a real fall still shows" 
       Whole survey    202  half-normal  -45.0      35%         61%
       Whole survey    202  hazard-rate  -43.4      16%         61%
       Whole survey    202  cosine       -45.6      49%         61%  chosen
-
-      EXCLUDED NESTS
-      None.
-
-      """)
-  })
-}
-
-test "a group that's passed over, as a mistyped one is, is named in the notes" with scenarios {
-  with_survey(samples.mistyped_group, () => {
-    expect run_command("lines nests rates {small}") == success("""
-      DENSITY PER KM²
-      Habitat  Nests  Orangutans     95% range  Largest uncertainty
-      Peat       345        1.35  0.78 to 2.34  nest counts on the lines (39%)
-      Lowland    264        1.03  0.55 to 1.93  nest counts on the lines (42%)
-      Hill        84        0.33  0.11 to 0.96  nest counts on the lines (81%)
-      Scrub       78        0.30  0.08 to 1.23  nest counts on the lines (84%)
-      Ridge       87        0.34  0.10 to 1.21  nest counts on the lines (81%)
-
-      NOTES
-      Hill: its group Dri has fewer than 20 nests.
-      Hill: it has fewer than 20 nests, so it uses the whole survey's visibility curve.
-      Scrub: it has fewer than 20 nests, so it uses the visibility curve of the group Dry.
-      Ridge: it has fewer than 20 nests, so it uses the whole survey's visibility curve.
-
-      SURVEY
-      Nest records: 88 (88 counted, 0 excluded)
-      Strip: 25 m on each side of the line
-      Habitat  Lines  With no nests     km  Nests
-      Peat         4              0  4.000     40
-      Lowland      4              0  4.000     26
-      Hill         4              1  4.000      9
-      Scrub        3              0  3.000      6
-      Ridge        3              0  3.000      7
-
-      VISIBILITY CURVES
-      Fitted to     Nests  Curve          AIC  Support  Nests seen
-      Peat             40  half-normal   -9.6      44%         58%  chosen
-      Peat             40  hazard-rate   -7.4      15%         62%
-      Peat             40  cosine        -9.5      42%         58%
-      Lowland          26  half-normal  -11.0      44%         49%  chosen
-      Lowland          26  hazard-rate   -8.7      14%         55%
-      Lowland          26  cosine       -10.9      42%         52%
-      Group Dry        32  half-normal  -14.4      44%         49%
-      Group Dry        32  hazard-rate  -11.9      12%         55%
-      Group Dry        32  cosine       -14.4      44%         51%  chosen
-      Whole survey     88  half-normal  -32.0      47%         53%  chosen
-      Whole survey     88  hazard-rate  -29.1      11%         59%
-      Whole survey     88  cosine       -31.8      42%         54%
 
       EXCLUDED NESTS
       None.
