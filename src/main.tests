@@ -1,5 +1,5 @@
-// Runs the real main on a simulated machine. These helpers serve the tests in command/ too, which
-// has a file for each subject.
+// Runs the real main on a simulated machine. The options and rounding are tested here, and each
+// other subject has a file in command/, which uses these helpers.
 import server/scenarios { CommandResult, read_file, run_command, write_file }
 import ./notation
 import ./samples
@@ -31,6 +31,7 @@ pub fn edit_file(name: Str, edited: fn(Str) -> Text) {
 
 pub fn add_rows(name: Str, rows: Str) { edit_file(name, text => "{text}{rows}") }
 
+// The options that give a curve to a survey of a few dozen nests.
 pub const small = "--min-sightings 20 --width 25"
 pub const both_surveys = "lines nests rates --earlier-lines old-lines --earlier-nests old-nests"
 
@@ -75,23 +76,6 @@ pub fn comparison_of(reports: Str, changes: Str) -> CommandResult {
   success("{changes}\n\n{reports}")
 }
 
-test "a mistake is reported with its file and row" with scenarios {
-  with_survey(samples.peat_and_bare_hill(), () => {
-    expect run_command("absent nests rates") == refusal("absent: no such file or folder")
-    add_rows("lines", "P1,Peat,1\n")
-    expect run_command("lines nests rates") == refusal("lines, row 6: line P1 is listed twice")
-  })
-}
-
-test "ditto marks don't make the nests between them vanish" with scenarios {
-  with_survey(samples.peat_and_bare_hill(), () => {
-    add_rows("nests", "a,P1,3,bear\nb,P1,4,\"\nc,P1,5,\nd,P1,6,bear\ne,P1,7,\"\n")
-    advice = "remove the quote, or the cell's line breaks"
-    expect run_command("lines nests rates")
-      == refusal("nests, row 3: a quote joins what look like several rows into one: {advice}")
-  })
-}
-
 test "an impossible width is refused" with scenarios {
   with_survey(samples.peat_and_bare_hill(), () => {
     for width in ["0", "-5", "nan", "1e99"] {
@@ -120,61 +104,5 @@ test "one nest in a long walk isn't shown as none" with scenarios {
     row = printed.lines().first_where(line => line.starts_with("Karst"))
       else panic("there's no row")
     expect row.words().get(1) == "0.2"
-  })
-}
-
-test "spaces that can't be seen don't split a habitat or a group, or hide a column" with scenarios {
-  // Here ~ stands for a no-break space.
-  lines = """
-    line,habitat,length_km,curve_group~
-    P1,Peat swamp,1,
-    P2,Peat swamp,1,
-    P3,Peat~swamp,1,
-    P4,Peat  swamp,1,
-    S1,Lowland,1,Dry land
-    S2,Lowland,1,Dry land
-    S3,Lowland,1,Dry land
-    S4,Lowland,1,Dry land
-    H1,Hill,1,Dry~land
-    H2,Hill,1,Dry~land
-    H3,Hill,1,Dry~land
-    H4,Hill,1,Dry~land
-    """
-  with_survey("{samples.clear_peat} {samples.swamp} {samples.hill_of_nine}", () => {
-    write_file("lines", lines.replace("~", "\u{a0}"))
-    expect run_command("lines nests rates {small}") == success("""
-      DENSITY PER KM²
-      Habitat     Nests  Orangutans     95% range  Largest uncertainty
-      Peat swamp    283        1.10  0.63 to 1.94  nest counts on the lines (37%)
-      Lowland       328        1.28  0.66 to 2.50  nest counts on the lines (35%)
-      Hill          118        0.46  0.16 to 1.32  nest counts on the lines (69%)
-
-      NOTES
-      Hill: it has fewer than 20 nests, so it uses the visibility curve of the group Dry land.
-
-      SURVEY
-      Nest records: 75 (75 counted, 0 excluded)
-      Strip: 25 m on each side of the line
-      Habitat     Lines  With no nests     km  Nests
-      Peat swamp      4              0  4.000     40
-      Lowland         4              0  4.000     26
-      Hill            4              1  4.000      9
-
-      VISIBILITY CURVES
-      Fitted to       Nests  Curve          AIC  Support  Nests seen
-      Peat swamp         40  half-normal   -2.4      43%         71%  chosen
-      Peat swamp         40  hazard-rate   -0.3      15%         75%
-      Peat swamp         40  cosine        -2.3      41%         68%
-      Lowland            26  half-normal  -20.5      55%         40%  chosen
-      Lowland            26  hazard-rate  -17.8      14%         46%
-      Lowland            26  cosine       -19.4      31%         50%
-      Group Dry land     35  half-normal  -30.7      66%         38%  chosen
-      Group Dry land     35  hazard-rate  -27.6      14%         44%
-      Group Dry land     35  cosine       -28.3      20%         50%
-
-      EXCLUDED NESTS
-      None.
-
-      """)
   })
 }
