@@ -443,3 +443,43 @@ pub const mistyped_group = """
   R2,Ridge,1 14.0 5.3
   R3,Ridge,1 1.0 10.5 3.1
   """
+
+// Nests are about as easy to see for some metres, and then far harder.
+pub const shouldered_peat = """
+  P1,Peat,1 19.2 6.3 1.6 7.1 5.3 3.2 0.3 6.2 3.0 0.8 1.1 7.6 1.7 6.1 11.5 5.5 5.7 4.1 7.5
+  P2,Peat,1 0.7 6.4 12.9 7.7 7.4 3.1 2.8 8.9 3.9 1.3 2.6 1.9 0.5 6.6 0.4 2.7 5.8 0.9 8.8 3.4 10.7
+    2.4 5.1 13.9 2.0 4.0 2.4 7.9 4.6
+  P3,Peat,1 1.5 5.0 3.3 5.1 6.2 11.1 3.5 4.8 1.7 3.7 0.6 1.4
+  P4,Peat,1 8.0 3.6 6.9 1.8 8.6 4.1 6.7 2.9 4.5 5.9 15.6 3.4 7.2 5.5 10.3 4.4 2.2 5.2 6.7 4.2 2.1
+    9.1 0.1 5.4
+  P5,Peat,1 9.3 6.8 0.2 8.3 3.1 1.0 5.8 2.3 7.3 2.7 9.8 7.0 0.0 10.0 6.0
+  P6,Peat,1 4.3 3.8 0.3 4.8 1.0 2.1 8.2 3.8 6.5 4.7 4.5 12.1 4.9 1.2 2.5 0.7 7.8 8.4 9.5 5.6 1.4
+  """
+
+// Many distances were written down as 0.
+pub const heaped_peat = """
+  P1,Peat,1 17.4 0 9.7 5.1 0 10.1 4.4 0 8.9 0 7.0
+  P2,Peat,1 21.9 12.4 0 5.4 14.4 15.2 4.9 10.9 10.5 0 19.1 7.9 4.6 5.9 6.2 8.6 0 8.3 0
+  P3,Peat,1 4.1 0 0 13.0 0 6.4 11.9 0
+  P4,Peat,1 13.6 0 0 5.6 11.4 7.3 6.7 7.6 0 0 0 16.2 9.3 0
+  """
+
+pub const patchy_peat_earlier = """
+  P1,Peat,1 3.2 14.9 0.4 11.1 1.9
+  P2,Peat,1 11.8 3.1 14.0 7.6 14.4 0.7 6.3 2.7 18.1 20.1 3.9 1.7 5.0 4.3 0.9 17.3 8.7 10.0 7.0 7.8
+    1.6
+  P3,Peat,1 21.5 7.2 5.2
+  P4,Peat,1 3.6 1.2 3.8 6.1 5.4 12.8 9.5 5.8 10.5 12.1 2.2 16.0 10.8 6.0 7.4 8.3 9.7 0.2 3.4 1.1 6.5
+    2.4 8.5 23.5 4.8 8.0 0.1 9.2 15.4 6.7
+  P5,Peat,1 4.6 4.1 10.3 16.6 0.6 13.2 2.1 4.5 9.0
+  P6,Peat,1 12.4 11.4 13.6 2.6 5.6 1.4 19.0 2.9
+  """
+
+pub const patchy_peat_now = """
+  P1,Peat,1 16.8 7.7
+  P2,Peat,1 4.8 4.3 14.2 0.6 2.2 21.9 3.0 7.2 3.9
+  P3,Peat,1 8.8
+  P4,Peat,1 18.8 5.7 10.0 0.2 9.4 11.5 2.6 5.2 10.7 6.2 6.6 1.4
+  P5,Peat,1 3.5 1.0 12.3 13.2
+  P6,Peat,1 15.4 8.2 1.8
+  """

@@ -71,6 +71,14 @@ test "rates that serve both surveys are checked for the earlier one's habitats t
   })
 }
 
+test "a habitat that only the earlier survey has needs its rates too" with scenarios {
+  burnt = "B1,Burnt,1 7.7 19.4 14.0 B2,Burnt,1 5.3 1.0 10.5 3.1"
+  with_resurvey("{samples.open_peat} {burnt}", samples.open_peat, () => {
+    write_file("rates", notation.rates_csv.replace(",,250", ",Peat,250"))
+    expect run_command(both_surveys) == refusal("rates: there's no days_to_decay for Burnt")
+  })
+}
+
 test "a file that serves one survey can't name the other's habitats" with scenarios {
   with_resurvey(samples.burnt_and_peat, samples.peat_and_ridge, () => {
     write_file("areas", "habitat,area_km2\nPeat,400\nRidge,50\nBurnt,9\n")

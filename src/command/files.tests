@@ -1,7 +1,31 @@
 // Reading a survey's files as people type them, and refusing their mistakes.
 import server/scenarios { run_command, write_file }
-import ../main { add_rows, notes_in, refusal, rows_in, saved_report, small, success, with_survey }
+import ../main {
+  add_rows, edit_file, notes_in, refusal, rows_in, saved_report, small, success, with_survey,
+}
 import ../samples
+
+// The nests file with a byte-order mark, CR LF, its columns in another order, one more column and
+// a blank row.
+fn as_exported(nests_file: Str) -> Text {
+  var text = "\u{feff}Line,Nest,Tree,Exclude,Distance_m\r\n"
+  for row in nests_file.lines()[1..] {
+    [nest, line, distance, exclude] = row.split(',').list() else panic("a row has four cells")
+    text.add("{line},{nest},\"fig, old\",{exclude},{distance}\r\n")
+  }
+
+  "{text},,,,\r\n"
+}
+
+test "files are read as a spreadsheet saves them" with scenarios {
+  with_survey(samples.shouldered_peat, () => {
+    edit_file("lines", text => text.replace("\n", "\r\n"))
+    edit_file("nests", as_exported)
+    ran = run_command("lines nests rates")
+    expect rows_in(ran, "SURVEY").has("Nest records: 120 (114 counted, 6 excluded)")
+    expect ran == success(saved_report("spreadsheet"))
+  })
+}
 
 test "a mistake is reported with its file and row" with scenarios {
   with_survey(samples.peat_and_bare_hill(), () => {
@@ -12,8 +36,11 @@ test "a mistake is reported with its file and row" with scenarios {
 }
 
 test "ditto marks don't make the nests between them vanish" with scenarios {
-  with_survey(samples.peat_and_bare_hill(), () => {
-    add_rows("nests", "a,P1,3,bear\nb,P1,4,\"\nc,P1,5,\nd,P1,6,bear\ne,P1,7,\"\n")
+  surveys: List<Text> = [
+    "P1,Peat,1 3:bear 4:\" 5 6:bear 7:\"",
+    samples.open_peat.replace("9.4 0.9 4.3 0.5 19.9", "9.4:bear 0.9:\" 4.3 0.5:bear 19.9:\""),
+  ]
+  with_survey(each(surveys), () => {
     advice = "remove the quote, or the cell's line breaks"
     expect run_command("lines nests rates")
       == refusal("nests, row 3: a quote joins what look like several rows into one: {advice}")

@@ -1,7 +1,7 @@
 // The notes on a habitat's estimate. Those on exclusions and groups are tested with their subjects.
 import server/scenarios { run_command, write_file }
 import ../main { add_rows, edit_file, notes_in, saved_report, small, success, with_survey }
-import ../notation { dealt }
+import ../notation { dealt, in_group }
 import ../samples
 
 test "a habitat's notes come in order" with scenarios {
@@ -14,6 +14,36 @@ test "a habitat's notes come in order" with scenarios {
       "its curve fits poorly",
       "its range is very wide",
     ]
+  })
+}
+
+test "a habitat can have six notes at once, in order" with scenarios {
+  hill = in_group("Dry", "H1,Hill,1 3:squirrel 7:old H2,Hill,1 19.5 22 24 H3,Hill,1")
+  with_survey("{samples.heaped_peat} {hill}", () => {
+    ran = run_command("lines nests rates {small}")
+    expect notes_in(ran).filter_map(note => note.cut(',').0.strip_prefix("Hill: ")) == [
+      "the team excluded 2 of its 5 records. Check the exclude column.",
+      "its group Dry has fewer than 20 nests.",
+      "it has fewer than 20 nests",
+      "its nests are farther from the line than the rest",
+      "its curve fits poorly",
+      "its range is very wide",
+    ]
+    expect ran == success(saved_report("six_notes"))
+  })
+}
+
+test "a habitat with no estimate is told only why, and of its exclusions" with scenarios {
+  hill = "H1,Hill,1 {"5 ".repeat(5)} H2,Hill,1 {"5 ".repeat(7)}"
+  scrub = "S1,Scrub,1 {"5:old ".repeat(6)} 5 5 5 S2,Scrub,1 {"5 ".repeat(7)}"
+  with_survey("{samples.open_peat} {in_group("Thick", "{hill} {scrub}")}", () => {
+    ran = run_command("lines nests rates {small}")
+    expect notes_in(ran) == [
+      "Hill: no estimate, since no curve can be fitted to the distances.",
+      "Scrub: the team excluded 6 of its 16 records. Check the exclude column.",
+      "Scrub: no estimate, since no curve can be fitted to the distances.",
+    ]
+    expect ran.exit_code == 1 and ran.stdout == saved_report("no_curve_for_group")
   })
 }
 

@@ -1,8 +1,8 @@
 // The table of changes since an earlier survey.
 import server/scenarios { CommandResult, run_command, write_file }
 import ../main {
-  add_rows, both_surveys, comparison_of, reports_alone, rows_in, saved_report, small, success,
-  with_resurvey,
+  add_rows, both_surveys, comparison_of, edit_file, reports_alone, rows_in, saved_report, small,
+  success, with_resurvey,
 }
 import ../notation { in_group }
 import ../samples
@@ -28,6 +28,23 @@ test "lines match by name, and each survey has its own strip and exclusions" wit
       Habitat  Earlier   Now  Ratio     95% range  Trend    Largest uncertainty
       PEAT        0.80  0.75   0.93  0.21 to 4.08  unclear  nest counts on the lines (89%)
       """)
+  })
+}
+
+test "names match between the surveys, and in their rates, whatever their spaces" with scenarios {
+  with_resurvey(samples.patchy_peat_earlier, samples.patchy_peat_now, () => {
+    for (prefix, space) in [("", " "), ("old-", "\u{a0}")] {
+      edit_file(
+        "{prefix}lines",
+        text => text.replace("\nP", "\nP{space}").replace("Peat", "Peat swamp"),
+      )
+      edit_file("{prefix}nests", text => text.replace(",P", ",P{space}"))
+    }
+
+    add_rows("rates", "days_to_decay,peat \u{a0}SWAMP,365,70\n")
+    ran = run_command("{both_surveys} {small}")
+    expect changes_in(ran)[1].starts_with("Peat swamp 1.37 0.56 0.41 0.23 to 0.74 fell")
+    expect ran == success(saved_report("spaces_across_surveys"))
   })
 }
 
@@ -155,5 +172,17 @@ test "each change of source stretches Overall too, and a real fall still shows" 
     expect changes_in(ran)[4].starts_with("Burnt 1.05 0.13 0.13 0.02 to 0.56 fell")
     expect changes_in(ran)[5].starts_with("Overall 1.59 1.68 1.06 0.61 to 1.57 unclear")
     expect ran == success(saved_report("two_new_sources"))
+  })
+}
+
+test "a group that keeps its name is the same source, even if it gains a habitat" with scenarios {
+  open = in_group("Dry", samples.clear_peat.replace("Peat", "Open"))
+  hill = "H1,Hill,1,Dry 7.4 10.8 17.6 H2,Hill,1,Dry 8.9 6.0 H3,Hill,1,Dry 3.7 0.5 4.8 1.5"
+    + " H4,Hill,1,Dry 13.2 2.6"
+  now = "{open} {in_group("Dry", samples.thick_swamp)} {hill}"
+  with_resurvey("{open} {samples.thick_swamp} {hill}", now, () => {
+    ran = run_command("{both_surveys} {small}")
+    expect not ran.stdout.contains("stretched")
+    expect ran == success(saved_report("group_gains_a_habitat"))
   })
 }
