@@ -5,10 +5,9 @@ import ./fitting
 import ./habitats { Habitat, all_distances, has_every_nest, has_own_lines, has_own_nests }
 import ./nests { Metres, Nest, RecordCount, Verdict }
 import ./rates { Rates }
-import ./sheet { NameKey, key_of }
 import ./survey { Survey }
 import ./uncertainty { Estimate }
-import ./visibility { Contests, MinSightings, distances_of, is_contest_of, is_sample_for }
+import ./visibility { Contests, MinSightings, distances_of, is_contest_of, is_source_for }
 
 pub data Inputs {
   survey: Survey,
@@ -33,17 +32,6 @@ pub data Analysis {
 }
 
 pub fn Analysis.has_every_density(self) -> Bool { @densities.all(density => density is not none) }
-
-// Whose nests a habitat's curve comes from, in terms that another survey shares.
-pub type CurveSource = own | group(NameKey) | whole_survey
-
-pub fn Analysis.curve_source(self, habitat: Size) -> CurveSource {
-  match @contests.samples[habitat] {
-    :own => :own
-    :group(group) => :group(key_of(@groups[group]))
-    :whole_survey => :whole_survey
-  }
-}
 
 // The total is none unless every habitat has an estimate.
 pub data Population { by_habitat: List<Estimate?>, total: Estimate? }
@@ -76,13 +64,18 @@ pub fn analyze(inputs: Inputs) -> Analysis {
   // A habitat with enough sightings uses curves that were fitted to its own nests. One with too few
   // uses its group's, if those are enough, and otherwise those fitted to every counted nest. It has
   // none if even those are too few.
-  spec samples = result.contests.samples
+  spec sources = result.contests.sources
   claim has_every_nest(all_distances(result.habitats), counted)
   claim result.contests.own.size == result.habitats.size
   claim every at, habitat in result.habitats {
-    sample = distances_of(samples[at], habitat, result.habitats)
-    is_sample_for(samples[at], habitat, result.habitats, inputs.min_sightings)
-      and is_contest_of(result.contests.for_habitat(at), sample, result.width, inputs.min_sightings)
+    distances = distances_of(sources[at], habitat, result.habitats)
+    is_source_for(sources[at], habitat, result.habitats, inputs.min_sightings)
+      and is_contest_of(
+        result.contests.for_habitat(at),
+        distances,
+        result.width,
+        inputs.min_sightings,
+      )
   }
 
   // However it's grouped, a habitat with too few nests never has a curve from those alone.
@@ -128,8 +121,8 @@ pub fn analyze(inputs: Inputs) -> Analysis {
   claim result.mismatches.size == result.habitats.size
   claim every at, habitat in result.habitats {
     if habitat.nest_count() < inputs.min_sightings and result.densities[at] is not none {
-      sample = distances_of(samples[at], habitat, result.habitats)
-      is_mismatch_of(result.mismatches[at], habitat.distances, sample)
+      distances = distances_of(sources[at], habitat, result.habitats)
+      is_mismatch_of(result.mismatches[at], habitat.distances, distances)
     } else {
       result.mismatches[at] is none
     }
@@ -171,7 +164,7 @@ fn find_mismatches(
 
   List.filled_by(tallies.size, at => {
     if densities[at] is none { return none }
-    lender = match contests.samples[at] {
+    lender = match contests.sources[at] {
       :own => return none
       :group(group) => by_group[group]
       :whole_survey => whole_survey

@@ -65,6 +65,21 @@ spec fn is_well_surveyed(survey: Analysis, habitat: Size?) -> Bool {
     and not counts_as_one_line(survey.habitats[at])
 }
 
+// Whether a habitat's curves come from itself in both surveys, from the whole survey in both, or
+// from groups of the same name.
+spec fn is_same_source(earlier: Analysis, then: Size, now: Analysis, at: Size) -> Bool {
+  then < earlier.contests.sources.size
+    and at < now.contests.sources.size
+    and match now.contests.sources[at] {
+      :own => earlier.contests.sources[then] is :own
+      :whole_survey => earlier.contests.sources[then] is :whole_survey
+      :group(group) => earlier.contests.sources[then] is :group(other)
+        and group < now.groups.size
+        and other < earlier.groups.size
+        and key_of(now.groups[group]) == key_of(earlier.groups[other])
+    }
+}
+
 // `areas_km2` has one for each of today's habitats.
 pub fn compare(earlier: Analysis, now: Analysis, areas_km2: List<F64>?) -> Comparison {
   // No trend is called without two densities.
@@ -120,7 +135,7 @@ fn habitat_change(earlier: Analysis, now: Analysis, pair: Pair) -> Change {
   claim result.is_stretched
     == (result.range is not none
       and pair is Pair { earlier: some(then), now: some(at) }
-      and earlier.curve_source(then) != now.curve_source(at))
+      and not is_same_source(earlier, then, now, at))
 
   name = match pair.now {
     some(at) => now.habitats[at].name
@@ -135,7 +150,7 @@ fn habitat_change(earlier: Analysis, now: Analysis, pair: Pair) -> Change {
 
   if resurvey_of(earlier, now, pair) is some(both) {
     change.range = ratios.range_of([both], [1.0])
-    change.is_stretched = change.range is not none and both.has_new_curve_source()
+    change.is_stretched = change.range is not none and both.has_new_curve_source
   }
 
   change
@@ -147,14 +162,15 @@ fn orangutans_in(survey: Analysis, habitat: Size?) -> Estimate? {
 
 // Returns none unless the habitat has a density in both surveys.
 fn resurvey_of(earlier: Analysis, now: Analysis, pair: Pair) -> Resurvey? {
-  Resurvey { earlier: try visit(earlier, try pair.earlier), now: try visit(now, try pair.now) }
-}
-
-fn visit(survey: Analysis, habitat: Size) -> Visit? {
-  Visit {
-    habitat: survey.habitats[habitat],
-    density: try survey.densities[habitat],
-    curve_source: survey.curve_source(habitat),
+  (then, at) = (try pair.earlier, try pair.now)
+  Resurvey {
+    earlier: Visit { habitat: earlier.habitats[then], density: try earlier.densities[then] },
+    now: Visit { habitat: now.habitats[at], density: try now.densities[at] },
+    has_new_curve_source: match (earlier.contests.sources[then], now.contests.sources[at]) {
+      // A group that keeps its name is the same source, even if its habitats have changed.
+      (:group(before), :group(after)) => key_of(earlier.groups[before]) != key_of(now.groups[after])
+      (before, after) => before != after
+    },
   }
 }
 

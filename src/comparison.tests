@@ -181,7 +181,7 @@ test "the same nests show no trend, whichever curves each survey's groups give t
   changes = compare(earlier, analyze_unchanged(habitats, groups), none)
   for at, change in changes.by_habitat {
     // A group that keeps its name is the same source, even if its habitats have changed.
-    if earlier.contests.samples[at] is :group(_)
+    if earlier.contests.sources[at] is :group(_)
         and earlier_groups[at].key() == groups[at].key()
         and members(earlier_groups, groups[at]) != members(groups, groups[at]) {
       continue

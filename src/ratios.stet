@@ -1,19 +1,16 @@
 // The range for the ratio of two surveys' densities, in which the errors that they share cancel.
 import math
-import ./analysis { CurveSource }
 import ./density { Density }
 import ./habitats { Habitat }
 import ./pairing { pair_up }
 import ./uncertainty { Estimate, Factor, Origin, Range, Source }
 
 // A habitat as one survey found it. range_of sets `share`, its part of that survey's population.
-pub data Visit { habitat: Habitat, density: Density, curve_source: CurveSource, share: F64 = 1.0 }
+pub data Visit { habitat: Habitat, density: Density, share: F64 = 1.0 }
 
 fn Visit.per_km2(self) -> F64 { @density.orangutans.value }
 
-pub data Resurvey { earlier: Visit, now: Visit }
-
-pub fn Resurvey.has_new_curve_source(self) -> Bool { @earlier.curve_source != @now.curve_source }
+pub data Resurvey { earlier: Visit, now: Visit, has_new_curve_source: Bool }
 
 // Returns the earlier population and today's, on the same areas.
 pub fn populations(habitats: [Resurvey], areas_km2: [F64]) -> (F64, F64) {
@@ -50,7 +47,7 @@ pub fn range_of(take habitats: List<Resurvey>, areas_km2: [F64]) -> Range? {
 fn stretches(habitats: [Resurvey]) -> (F64, F64) {
   var down = 1.0, up = 1.0
   for both in habitats {
-    if not both.has_new_curve_source() { continue }
+    if not both.has_new_curve_source { continue }
 
     // The wider is always on top, so that swapping the surveys gives exactly the same stretch.
     (earlier, now) = (both.earlier.density.effective_width, both.now.density.effective_width)
@@ -68,7 +65,7 @@ fn Visit.shows_variation(self) -> Bool {
 
 // A line that's rich or poor in both surveys adds little to this.
 fn count_factor(both: Resurvey) -> Factor {
-  Resurvey { earlier, now } = both
+  Resurvey { earlier, now, .. } = both
   lines =
     pair_up(earlier.habitat.lines.map(line => line.key), now.habitat.lines.map(line => line.key))
   (earlier_count, count) = (earlier.habitat.effective_lines(), now.habitat.effective_lines())

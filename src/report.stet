@@ -8,7 +8,7 @@ import ./fitting { Family }
 import ./habitats { Habitat }
 import ./nests { Metres, Nest, Reason, RecordCount, Verdict }
 import ./uncertainty { Estimate, Range }
-import ./visibility { Contest, Contests, Sample }
+import ./visibility { Contest, Contests, CurveSource }
 
 pub fn write(inputs: Inputs, results: Analysis) -> Text {
   sections = [
@@ -125,12 +125,12 @@ fn habitat_notes(inputs: Inputs, results: Analysis, habitat: Int) -> List<Text> 
     contest.winner() else return ["no estimate, since no curve can be fitted to the distances"]
 
   var found = List<Text>()
-  sample = results.contests.samples[habitat]
-  if sample is :whole_survey and results.habitats[habitat].group is some(group) {
+  source = results.contests.sources[habitat]
+  if source is :whole_survey and results.habitats[habitat].group is some(group) {
     found.push("its group {results.groups[group]} has fewer than {minimum} nests")
   }
 
-  if borrowed_curve(sample, results.groups) is some(curve) {
+  if borrowed_curve(source, results.groups) is some(curve) {
     found.push("it has fewer than {minimum} nests, so it uses {curve}")
   }
 
@@ -157,8 +157,8 @@ fn habitat_notes(inputs: Inputs, results: Analysis, habitat: Int) -> List<Text> 
   found
 }
 
-fn borrowed_curve(sample: Sample, groups: [Text]) -> Text? {
-  match sample {
+fn borrowed_curve(source: CurveSource, groups: [Text]) -> Text? {
+  match source {
     :own => none
     :group(group) => "the visibility curve of the group {groups[group]}"
     :whole_survey => "the whole survey's visibility curve"
@@ -203,7 +203,7 @@ fn curves(habitats: [Habitat], groups: [Text], contests: Contests) -> Text {
     if contests.by_group[at] is some(contest) { rows.append(curve_rows("Group {name}", contest)) }
   }
 
-  if contests.pooled is some(contest) { rows.append(curve_rows("Whole survey", contest)) }
+  if contests.whole_survey is some(contest) { rows.append(curve_rows("Whole survey", contest)) }
 
   if rows.size == 1 { return "VISIBILITY CURVES\nNone.\n" }
   "VISIBILITY CURVES\n" + unicode.format_table(rows, [:left, :right, :left, :right, :right, :right])

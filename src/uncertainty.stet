@@ -13,7 +13,7 @@ pub table Source | title: Str {
 }
 
 // Where a number comes from, which says whether its error is the same in other habitats. All curves
-// are treated as erring together, since a pooled one shares its nests with the rest.
+// are treated as erring together, since a borrowed one shares its nests with the rest.
 pub type Origin = own_lines | curves | study(value_bits: u64, error_bits: u64)
 
 // A study is known by its figures, since a team may copy them onto several rows.

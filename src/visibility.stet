@@ -34,11 +34,11 @@ pub spec fn is_contest_of(
 }
 
 // Whose nests a habitat's curves are fitted to. A group is a position in the survey's `groups`.
-pub type Sample = own | group(Size) | whole_survey
+pub type CurveSource = own | group(Size) | whole_survey
 
 // A group with too few nests is passed over, or a habitat that's alone in one would get its own
 // curve.
-fn choose_sample(habitat: Habitat, by_group: [List<Metres>], minimum: MinSightings) -> Sample {
+fn choose_source(habitat: Habitat, by_group: [List<Metres>], minimum: MinSightings) -> CurveSource {
   if habitat.nest_count() >= minimum { return :own }
   if habitat.group is some(group) and by_group[group].size >= minimum { return :group(group) }
   :whole_survey
@@ -46,8 +46,8 @@ fn choose_sample(habitat: Habitat, by_group: [List<Metres>], minimum: MinSightin
 
 // Whether this is the first of the habitat, its group and the whole survey to have enough nests, or
 // the whole survey if none has.
-pub spec fn is_sample_for(
-  sample: Sample,
+pub spec fn is_source_for(
+  source: CurveSource,
   habitat: Habitat,
   habitats: [Habitat],
   minimum: Int,
@@ -55,15 +55,15 @@ pub spec fn is_sample_for(
   is_sparse = habitat.distances.size < minimum
   can_group_lend =
     habitat.group is some(group) and distances_in_group(habitats, group).size >= minimum
-  match sample {
+  match source {
     :own => not is_sparse
     :group(lender) => is_sparse and can_group_lend and habitat.group == lender
     :whole_survey => is_sparse and not can_group_lend
   }
 }
 
-pub spec fn distances_of(sample: Sample, habitat: Habitat, habitats: [Habitat]) -> [Metres] {
-  match sample {
+pub spec fn distances_of(source: CurveSource, habitat: Habitat, habitats: [Habitat]) -> [Metres] {
+  match source {
     :own => habitat.distances
     :group(group) => distances_in_group(habitats, group)
     :whole_survey => all_distances(habitats)
@@ -71,14 +71,14 @@ pub spec fn distances_of(sample: Sample, habitat: Habitat, habitats: [Habitat]) 
 }
 
 pub type Contests {
-  pub readonly samples: List<Sample>,     // One for each habitat.
-  pub readonly own: List<Contest?>,       // One for each habitat.
-  pub readonly by_group: List<Contest?>,  // One for each group, if some habitat needs it.
-  pub readonly pooled: Contest?,          // Of the whole survey's nests, if some habitat needs it.
+  pub readonly sources: List<CurveSource>,  // One for each habitat.
+  pub readonly own: List<Contest?>,         // One for each habitat.
+  pub readonly by_group: List<Contest?>,    // One for each group, if some habitat needs it.
+  pub readonly whole_survey: Contest?,      // This is none unless some habitat needs it.
 }
-  claim @own.size == @samples.size
-  claim every sample in @samples {
-    if sample is :group(group) { group < @by_group.size }
+  claim @own.size == @sources.size
+  claim every source in @sources {
+    if source is :group(group) { group < @by_group.size }
   }
 
 pub fn Contests.hold(
@@ -95,64 +95,69 @@ pub fn Contests.hold(
     (result.own[at] is not none) == (habitat.nest_count() >= minimum)
   }
 
-  // Nor can too few nests get a curve some other way, as by being pooled with nothing.
+  // Nor can too few nests get a curve some other way, as by being alone in a group.
   claim before fitting.fit(_, distances) { distances.size >= minimum }
 
   // A habitat that borrows takes its group's curve, if there's one, before the whole survey's.
   claim every at, habitat in habitats {
-    is_sample_for(result.samples[at], habitat, habitats, minimum)
+    is_source_for(result.sources[at], habitat, habitats, minimum)
   }
 
-  // A habitat's own curves are fitted to its own nests, a group's to its habitats', and the pooled
-  // ones to every habitat's. No group or survey has curves unless they're borrowed.
+  // A habitat's own curves are fitted to its own nests, a group's to its habitats', and the whole
+  // survey's to every habitat's. No group or survey has curves unless they're borrowed.
   claim every at, habitat in habitats {
     is_contest_of(result.own[at], habitat.distances, width, minimum)
   }
 
   claim every group, contest in result.by_group {
-    if result.samples.any(sample => sample is :group(lender) and lender == group) {
+    if result.sources.any(source => source is :group(lender) and lender == group) {
       is_contest_of(contest, distances_in_group(habitats, group), width, minimum)
     } else {
       contest is none
     }
   }
 
-  claim if result.samples.has(:whole_survey) {
-    is_contest_of(result.pooled, all_distances(habitats), width, minimum)
+  claim if result.sources.has(:whole_survey) {
+    is_contest_of(result.whole_survey, all_distances(habitats), width, minimum)
   } else {
-    result.pooled is none
+    result.whole_survey is none
   }
 
-  var own = List<Contest?>(), everywhere = List<Metres>()
+  var own = List<Contest?>(), in_whole_survey = List<Metres>()
   for at, habitat in habitats {
-    invariant everywhere == all_distances(habitats[..at])
+    invariant in_whole_survey == all_distances(habitats[..at])
 
     own.push(compete_if_enough(habitat.distances, width, minimum))
-    everywhere.extend(habitat.distances)
+    in_whole_survey.extend(habitat.distances)
   }
 
   in_groups = List.filled_by(group_count, group => group_distances(habitats, group))
-  samples = habitats.map(habitat => choose_sample(habitat, in_groups, minimum))
+  sources = habitats.map(habitat => choose_source(habitat, in_groups, minimum))
   by_group = List.filled_by(group_count, group => {
-    if not samples.has(:group(group)) { return none }
+    if not sources.has(:group(group)) { return none }
     compete_if_enough(in_groups[group], width, minimum)
   })
 
-  is_pool_needed = samples.has(:whole_survey)
+  is_borrowed = sources.has(:whole_survey)
   Contests {
-    samples,
+    sources,
     own,
     by_group,
-    pooled: if is_pool_needed { compete_if_enough(everywhere, width, minimum) } else { none },
+    whole_survey: if is_borrowed {
+      compete_if_enough(in_whole_survey, width, minimum)
+    } else {
+      none
+    },
   }
 }
 
-// Returns none if the habitat and the whole survey both have too few sightings.
+// Returns the contest that a habitat's curve comes from: its own, its group's or the whole
+// survey's. That's none only if even the whole survey has too few nests.
 pub fn Contests.for_habitat(self, position: Int) -> Contest? {
-  match @samples[position] {
+  match @sources[position] {
     :own => @own[position]
     :group(group) => @by_group[group]
-    :whole_survey => @pooled
+    :whole_survey => @whole_survey
   }
 }
 

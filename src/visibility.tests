@@ -18,13 +18,13 @@ test "a habitat that's one sighting short borrows the whole survey's curve" {
   expect nests_behind_curves([30, 30]) == [60, 60]
 }
 
-test "pooling doesn't give a curve to a survey that's too small" {
+test "a survey that's too small has no curve to lend" {
   expect nests_behind_curves([59]) == [none]
   expect nests_behind_curves([30, 29, 0]) == [none, none, none]
 }
 
-test "nothing is pooled if every habitat has enough" {
-  expect Contests.hold([habitat_with(60), habitat_with(61)], 0, 30, 60).pooled is none
+test "the whole survey has no curves if every habitat has enough" {
+  expect Contests.hold([habitat_with(60), habitat_with(61)], 0, 30, 60).whole_survey is none
 }
 
 // Each habitat has a count of nests, and may be in one of two groups.
@@ -40,7 +40,7 @@ fn contests_with_groups(habitats: [(Size, Size?)]) -> Contests {
 test "a group lends its curve only if it has enough nests between its habitats"
     with Libm = LocalLibm {} {
   contests = contests_with_groups([(59, 0), (1, 0), (58, 1), (1, 1), (5, none)])
-  expect contests.samples == [:group(0), :group(0), :whole_survey, :whole_survey, :whole_survey]
+  expect contests.sources == [:group(0), :group(0), :whole_survey, :whole_survey, :whole_survey]
   expect List.filled_by(5, at => contests.for_habitat(at)?.nest_count) == [60, 60, 124, 124, 124]
 }
 
@@ -52,7 +52,7 @@ test "a habitat doesn't get its own curve by being alone in a group" with Libm =
 test "no curve is fitted to a group or a survey that nobody borrows from" with Libm = LocalLibm {} {
   contests = contests_with_groups([(60, 0), (61, 1), (0, 1)])
   expect contests.by_group.map(contest => contest?.nest_count) == [none, 61]
-  expect contests.pooled is none
+  expect contests.whole_survey is none
 }
 
 test "the curve that the nests came from wins" {
