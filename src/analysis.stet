@@ -157,20 +157,9 @@ fn find_mismatches(
   contests: Contests,
   densities: [Density?],
 ) -> List<Mismatch?> {
-  whole_survey = Sums.of(tallies.flat_map(habitat => habitat.distances))
-  by_group = List.filled_by(contests.by_group.size, group => {
-    Sums.of(habitats.group_distances(tallies, group))
-  })
-
   List.filled_by(tallies.size, at => {
-    if densities[at] is none { return none }
-    lender = match contests.sources[at] {
-      :own => return none
-      :group(group) => by_group[group]
-      :whole_survey => whole_survey
-    }
-
-    borrowing.find_mismatch(Sums.of(tallies[at].distances), lender)
+    if densities[at] is none or contests.sources[at] is :own { return none }
+    borrowing.find_mismatch(Sums.of(tallies[at].distances), (try contests.for_habitat(at)).sums)
   })
 }
 

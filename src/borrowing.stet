@@ -16,6 +16,8 @@ spec fn squares_of(distances: [Metres]) -> Int {
   distances.sum(distance => distance.units * distance.units)
 }
 
+pub spec fn Sums.are_of(self, distances: [Metres]) -> Bool { @distances == distances }
+
 pub fn Sums.of(distances: [Metres]) -> Sums {
   Sums {
     count: distances.size,
@@ -51,19 +53,19 @@ pub spec fn is_mismatch_of(mismatch: Mismatch?, own: [Metres], all: [Metres]) ->
 
 // It works in whole numbers, so that rounding can't make a gap where every distance is the same, or
 // tip one that's just at the limit.
-pub fn find_mismatch(habitat: Sums, sample: Sums) -> Mismatch? {
-  claim is_mismatch_of(result, habitat.distances, sample.distances)
+pub fn find_mismatch(habitat: Sums, lender: Sums) -> Mismatch? {
+  claim is_mismatch_of(result, habitat.distances, lender.distances)
 
   // Nothing is said about nests that nobody saw.
   claim if habitat.distances.is_empty() { result is none }
 
-  gap = Integer.from_i128(habitat.total * sample.count - sample.total * habitat.count)
-  spread = Integer.from_i128(sample.squares * sample.count - sample.total * sample.total)
-  prove gap.value() == gap_between(habitat.distances, sample.distances)
-  prove spread.value() == spread_of(sample.distances)
+  gap = Integer.from_i128(habitat.total * lender.count - lender.total * habitat.count)
+  spread = Integer.from_i128(lender.squares * lender.count - lender.total * lender.total)
+  prove gap.value() == gap_between(habitat.distances, lender.distances)
+  prove spread.value() == spread_of(lender.distances)
 
-  found = gap.mul(gap).mul_int(100 * 100).mul_int(sample.count - 1)
-  limit = spread.mul_int(196 * 196).mul_int(habitat.count).mul_int(sample.count - habitat.count)
+  found = gap.mul(gap).mul_int(100 * 100).mul_int(lender.count - 1)
+  limit = spread.mul_int(196 * 196).mul_int(habitat.count).mul_int(lender.count - habitat.count)
   if found.compare(limit) <= 0 { return none }
   if gap.compare(Integer.from_int(0)) < 0 { :nearer } else { :farther }
 }

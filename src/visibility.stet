@@ -1,5 +1,6 @@
 // Has the curves compete, and decides which nests each habitat's curve comes from.
 import math
+import ./borrowing { Sums }
 import ./fitting { Family, Fit }
 import ./habitats { Habitat, all_distances, distances_in_group, group_distances }
 import ./libm { Libm }
@@ -14,6 +15,7 @@ pub data Entry { family: Family, fit: Fit }
 pub type Contest {
   pub readonly nest_count: Size,
   pub readonly entries: List<Entry>,
+  pub readonly sums: Sums,          // Of the nests' distances, to compare a borrower's with.
   distances: ProofOnly<List<F64>>,  // What the curves were fitted to.
 }
   claim @nest_count == @distances.size
@@ -30,6 +32,7 @@ pub spec fn is_contest_of(
     some(held) => distances.size >= minimum
       and width is some(edge)
       and identical(held.distances, distances.map(distance => fraction_of(edge, distance)))
+      and held.sums.are_of(distances)
   }
 }
 
@@ -123,14 +126,7 @@ pub fn Contests.hold(
     result.whole_survey is none
   }
 
-  var own = List<Contest?>(), in_whole_survey = List<Metres>()
-  for at, habitat in habitats {
-    invariant in_whole_survey == all_distances(habitats[..at])
-
-    own.push(compete_if_enough(habitat.distances, width, minimum))
-    in_whole_survey.extend(habitat.distances)
-  }
-
+  own = habitats.map(habitat => compete_if_enough(habitat.distances, width, minimum))
   in_groups = List.filled_by(group_count, group => group_distances(habitats, group))
   sources = habitats.map(habitat => choose_source(habitat, in_groups, minimum))
   by_group = List.filled_by(group_count, group => {
@@ -138,17 +134,13 @@ pub fn Contests.hold(
     compete_if_enough(in_groups[group], width, minimum)
   })
 
-  is_borrowed = sources.has(:whole_survey)
-  Contests {
-    sources,
-    own,
-    by_group,
-    whole_survey: if is_borrowed {
-      compete_if_enough(in_whole_survey, width, minimum)
-    } else {
-      none
-    },
+  whole_survey: Contest? = if sources.has(:whole_survey) {
+    compete_if_enough(habitats.flat_map(habitat => habitat.distances), width, minimum)
+  } else {
+    none
   }
+
+  Contests { sources, own, by_group, whole_survey }
 }
 
 // Returns the contest that a habitat's curve comes from: its own, its group's or the whole
@@ -167,18 +159,19 @@ fn compete_if_enough(distances: [Metres], width: Metres?, minimum: MinSightings)
   if distances.size < minimum { return none }
 
   edge = width else panic("a survey that has nests has a width")
-  compete(distances.map(distance => fraction_of(edge, distance)))
+  compete(distances, edge)
 }
 
 fn fraction_of(edge: Metres, distance: Metres) -> F64 {
   if edge == 0 { 0.0 } else { F64(distance) / F64(edge) }
 }
 
-// `distances` are fractions of the strip's width.
-pub fn compete(distances: [F64]) -> Contest {
+// `edge` is the strip's width.
+pub fn compete(distances: [Metres], edge: Metres) -> Contest {
   // Every curve gets exactly these nests, or their AICs couldn't be compared.
-  claim before fitting.fit(_, given) { identical(given, distances) }
-  claim identical(result.distances, distances)
+  spec scaled = distances.map(distance => fraction_of(edge, distance))
+  claim before fitting.fit(_, given) { identical(given, scaled) }
+  claim identical(result.distances, scaled) and result.sums.are_of(distances)
 
   // Every family is tried, and each entry is what its own family's fit returned.
   claim every family: Family { fitting.fit(family, _) called }
@@ -195,12 +188,18 @@ pub fn compete(distances: [F64]) -> Contest {
     }
   }
 
+  fractions = distances.map(distance => fraction_of(edge, distance))
   var entries = List<Entry>()
   for family in Family.all {
-    if fitting.fit(family, distances) is some(fit) { entries.push(Entry { family, fit }) }
+    if fitting.fit(family, fractions) is some(fit) { entries.push(Entry { family, fit }) }
   }
 
-  Contest { nest_count: distances.size, entries, distances: proof_only(distances) }
+  Contest {
+    nest_count: distances.size,
+    entries,
+    sums: Sums.of(distances),
+    distances: proof_only(fractions),
+  }
 }
 
 pub fn Contest.winner(self) -> Entry? {

@@ -2,8 +2,13 @@ import ./ideal
 import ./local_libm { LocalLibm }
 import ./nests
 
+// Distances on a strip of 30 m.
+fn ideal_metres(count: Size, visibility: fn(F64) -> F64) -> List<Metres> {
+  ideal.distances(count, visibility).map(x => nests.to_metres(30.0 * x))
+}
+
 fn habitat_with(nest_count: Size) -> Habitat {
-  distances = ideal.distances(nest_count, ideal.half_normal).map(x => nests.to_metres(30.0 * x))
+  distances = ideal_metres(nest_count, ideal.half_normal)
   Habitat { name: "Forest", surveyed: 1, lines: [], distances }
 }
 
@@ -56,12 +61,12 @@ test "no curve is fitted to a group or a survey that nobody borrows from" with L
 }
 
 test "the curve that the nests came from wins" {
-  expect compete(ideal.distances(400, ideal.half_normal)).winner()?.family == :half_normal
-  expect compete(ideal.distances(400, ideal.hazard_rate)).winner()?.family == :hazard_rate
+  expect compete(ideal_metres(400, ideal.half_normal), 30).winner()?.family == :half_normal
+  expect compete(ideal_metres(400, ideal.hazard_rate), 30).winner()?.family == :hazard_rate
 }
 
 test "the curves' support adds up to 1" {
-  contest = compete(ideal.distances(80, ideal.half_normal))
+  contest = compete(ideal_metres(80, ideal.half_normal), 30)
   expect math.sum(contest.entries.map(entry => contest.support_for(entry))).is_near(1.0, 1e-12)
 }
 
