@@ -142,18 +142,19 @@ fn habitat_change(earlier: Analysis, now: Analysis, pair: Pair) -> Change {
     none => earlier.habitats[pair.earlier else panic("one survey has the habitat")].name
   }
 
-  var change = Change {
+  ratio = if resurvey_of(earlier, now, pair) is some(both) {
+    ratios.habitat_range(both)
+  } else {
+    none
+  }
+
+  Change {
     name,
     earlier: orangutans_in(earlier, pair.earlier),
     now: orangutans_in(now, pair.now),
+    range: ratio?.range,
+    is_stretched: ratio is some(found) and found.is_stretched,
   }
-
-  if resurvey_of(earlier, now, pair) is some(both) {
-    change.range = ratios.range_of([both], [1.0])
-    change.is_stretched = change.range is not none and both.has_new_curve_source
-  }
-
-  change
 }
 
 fn orangutans_in(survey: Analysis, habitat: Size?) -> Estimate? {
@@ -193,6 +194,6 @@ fn overall_change(earlier: Analysis, now: Analysis, pairs: [Pair], areas_km2: [F
     name: "Overall",
     earlier: Estimate { value: earlier_total / math.sum(areas_km2), margins: none },
     now: Estimate { value: total / math.sum(areas_km2), margins: none },
-    range: ratios.range_of(habitats, areas_km2),
+    range: ratios.overall_range(habitats, areas_km2)?.range,
   }
 }

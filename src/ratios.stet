@@ -1,16 +1,52 @@
 // The range for the ratio of two surveys' densities, in which the errors that they share cancel.
+// NOTES.md has the formulas.
 import math
 import ./density { Density }
 import ./habitats { Habitat }
 import ./pairing { pair_up }
 import ./uncertainty { Estimate, Factor, Origin, Range, Source }
 
-// A habitat as one survey found it. range_of sets `share`, its part of that survey's population.
-pub data Visit { habitat: Habitat, density: Density, share: F64 = 1.0 }
+// A habitat as one survey found it.
+pub data Visit { habitat: Habitat, density: Density }
 
 fn Visit.per_km2(self) -> F64 { @density.orangutans.value }
 
+fn Visit.shows_variation(self) -> Bool {
+  @habitat.nest_count() > 0 and @habitat.effective_lines() >= 2
+}
+
 pub data Resurvey { earlier: Visit, now: Visit, has_new_curve_source: Bool }
+
+fn Resurvey.shows_variation(self) -> Bool { @earlier.shows_variation() and @now.shows_variation() }
+
+pub data RatioRange { range: Range, is_stretched: Bool }
+
+// A habitat's part in a ratio. Its errors count by its share of each survey's orangutans.
+data Part { both: read Resurvey, earlier_share: F64, now_share: F64 }
+
+// The range for today's density in one habitat divided by the earlier one.
+pub fn habitat_range(both: Resurvey) -> RatioRange? {
+  if not both.shows_variation() { return none }
+
+  whole = Part { both, earlier_share: 1.0, now_share: 1.0 }
+  range_of([whole], both.earlier.per_km2(), both.now.per_km2())
+}
+
+// The range for today's population in these habitats divided by the earlier one.
+pub fn overall_range(habitats: [Resurvey], areas_km2: [F64]) -> RatioRange? {
+  if not habitats.all(both => both.shows_variation()) { return none }
+
+  (earlier, now) = populations(habitats, areas_km2)
+  parts = List.filled_by(habitats.size, at => {
+    Part {
+      both: habitats[at],
+      earlier_share: habitats[at].earlier.per_km2() * areas_km2[at] / earlier,
+      now_share: habitats[at].now.per_km2() * areas_km2[at] / now,
+    }
+  })
+
+  range_of(parts, earlier, now)
+}
 
 // Returns the earlier population and today's, on the same areas.
 pub fn populations(habitats: [Resurvey], areas_km2: [F64]) -> (F64, F64) {
@@ -19,39 +55,32 @@ pub fn populations(habitats: [Resurvey], areas_km2: [F64]) -> (F64, F64) {
   (earlier, now)
 }
 
-// The range for today's population in these habitats divided by the earlier one.
-pub fn range_of(take habitats: List<Resurvey>, areas_km2: [F64]) -> Range? {
-  if not habitats.all(both => both.earlier.shows_variation() and both.now.shows_variation()) {
-    return none
-  }
-
-  (earlier, now) = populations(habitats, areas_km2)
-  for at, edit both in habitats {
-    both.earlier.share = both.earlier.per_km2() * areas_km2[at] / earlier
-    both.now.share = both.now.per_km2() * areas_km2[at] / now
-  }
-
-  // A sum's rounding depends on its order. Sorting here and in count_factor, and dividing last,
-  // keep a trend that's at the very edge of `unclear` the same when the surveys are swapped.
-  factors = (habitats.map(both => count_factor(both)) + curve_and_rate_factors(habitats)).sorted_by(
-    factor => (factor.cv, factor.degrees_of_freedom)
-  )
+// The range for `now` divided by `earlier`, which these parts make up.
+fn range_of(parts: [Part], earlier: F64, now: F64) -> RatioRange {
+  // A sum's rounding depends on its order. Sorting here and in paired_count_factor, and dividing
+  // last, keep a trend that's at the very edge of `unclear` the same when the surveys are swapped.
+  var factors = parts.map(part => paired_count_factor(part)) + curve_and_rate_factors(parts)
+  factors.sort_by(factor => (factor.cv, factor.degrees_of_freedom))
   around_one = Estimate.of_product(1.0, factors).range() else panic("a product has a range")
   spread = around_one.high
-  (down, up) = stretches(habitats)
-  Range { ..around_one, low: now / (earlier * spread * down), high: now * spread * up / earlier }
+
+  changed = parts.filter(part => part.both.has_new_curve_source)
+  (down, up) = stretches(changed)
+  low = now / (earlier * spread * down)
+  high = now * spread * up / earlier
+  RatioRange { range: Range { ..around_one, low, high }, is_stretched: not changed.is_empty() }
 }
 
-// If a curve's source has changed, the two curves may differ although the forest hasn't changed.
+// Where a curve's source has changed, the two curves may differ although the forest hasn't changed.
 // Returns what to divide the range's lower end by, and multiply its upper end by, to allow for it.
-fn stretches(habitats: [Resurvey]) -> (F64, F64) {
+fn stretches(changed: [Part]) -> (F64, F64) {
   var down = 1.0, up = 1.0
-  for both in habitats {
-    if not both.has_new_curve_source { continue }
+  for part in changed {
+    earlier = part.both.earlier.density.effective_width
+    now = part.both.now.density.effective_width
 
     // The wider is always on top, so that swapping the surveys gives exactly the same stretch.
-    (earlier, now) = (both.earlier.density.effective_width, both.now.density.effective_width)
-    weight = (both.earlier.share + both.now.share) / 2.0
+    weight = (part.earlier_share + part.now_share) / 2.0
     stretch = (max(earlier, now) / min(earlier, now)).pow(weight)
     if now < earlier { down *= stretch } else { up *= stretch }
   }
@@ -59,47 +88,54 @@ fn stretches(habitats: [Resurvey]) -> (F64, F64) {
   (down, up)
 }
 
-fn Visit.shows_variation(self) -> Bool {
-  @habitat.nest_count() > 0 and @habitat.effective_lines() >= 2
-}
+// The uncertainty from a habitat's counts. A line that's rich or poor in both surveys adds little.
+fn paired_count_factor(part: Part) -> Factor {
+  (earlier, now) = (part.both.earlier.habitat, part.both.now.habitat)
+  earlier_residuals = residuals(earlier, part.earlier_share)
+  now_residuals = residuals(now, part.now_share)
+  lines = pair_up(earlier.lines.map(line => line.key), now.lines.map(line => line.key))
 
-// A line that's rich or poor in both surveys adds little to this.
-fn count_factor(both: Resurvey) -> Factor {
-  Resurvey { earlier, now, .. } = both
-  lines =
-    pair_up(earlier.habitat.lines.map(line => line.key), now.habitat.lines.map(line => line.key))
-  (earlier_count, count) = (earlier.habitat.effective_lines(), now.habitat.effective_lines())
+  // A line's residual is 0 in a survey that didn't walk it.
   squares = lines.map(line => {
-    (now.residual(line.now, count) - earlier.residual(line.earlier, earlier_count)).powi(2)
+    before = line.earlier.map(at => earlier_residuals[at]) else 0.0
+    after = line.now.map(at => now_residuals[at]) else 0.0
+    (after - before).powi(2)
   })
 
   scatter = math.sum(squares.sorted_by(square => square))
 
   // Two surveys can agree by luck, so the variance is at least that of two Poisson counts.
+  least = poisson_variance(now, part.now_share) + poisson_variance(earlier, part.earlier_share)
   Factor {
     source: :nest_counts,
-    cv: max(scatter, now.poisson_variance() + earlier.poisson_variance()).sqrt(),
-    degrees_of_freedom: F64(min(earlier_count, count) - 1),
+    cv: max(scatter, least).sqrt(),
+    degrees_of_freedom: F64(min(earlier.effective_lines(), now.effective_lines()) - 1),
   }
 }
 
-// How far a line's count is from its share by length, weighted by the habitat's share.
-fn Visit.residual(self, position: Size?, effective_lines: Int) -> F64 {
-  line = @habitat.lines[position else return 0.0]
-  nest_count = F64(@habitat.nest_count())
-  line_count = F64(effective_lines)
-  expected = nest_count * F64(line.length) / F64(@habitat.surveyed)
-  @share * (F64(line.nest_count) - expected) / nest_count * (line_count / (line_count - 1.0)).sqrt()
+// How far each line's count is from what its length would give, weighted by the habitat's share.
+fn residuals(habitat: Habitat, share: F64) -> List<F64> {
+  nest_count = F64(habitat.nest_count())
+  line_count = F64(habitat.effective_lines())
+
+  // Counts are nearer to their own mean than to the true one, and this makes up for that.
+  correction = (line_count / (line_count - 1.0)).sqrt()
+  habitat.lines.map(line => {
+    expected = nest_count * F64(line.length) / F64(habitat.surveyed)
+    share * (F64(line.nest_count) - expected) / nest_count * correction
+  })
 }
 
-fn Visit.poisson_variance(self) -> F64 { @share.powi(2) / F64(@habitat.nest_count()) }
+fn poisson_variance(habitat: Habitat, share: F64) -> F64 {
+  share.powi(2) / F64(habitat.nest_count())
+}
 
 // Each survey's curves err on their own, but a study of a rate errs the same way in both.
-fn curve_and_rate_factors(habitats: [Resurvey]) -> List<Factor> {
+fn curve_and_rate_factors(parts: [Part]) -> List<Factor> {
   var earlier = Totals(), now = Totals()
-  for both in habitats {
-    add_weighted(edit earlier, both.earlier)
-    add_weighted(edit now, both.now)
+  for part in parts {
+    add_weighted(edit earlier, part.both.earlier.density.factors, part.earlier_share)
+    add_weighted(edit now, part.both.now.density.factors, part.now_share)
   }
 
   var earlier_alone = List<Factor>()
@@ -117,10 +153,10 @@ fn curve_and_rate_factors(habitats: [Resurvey]) -> List<Factor> {
 // One survey's errors, each added up over the habitats that share it.
 type Totals = Map<(Source, Origin), Factor>
 
-fn add_weighted(edit totals: Totals, visit: Visit) {
-  for factor in visit.density.factors {
+fn add_weighted(edit totals: Totals, factors: [Factor], share: F64) {
+  for factor in factors {
     edit total = totals.get_or_insert((factor.source, factor.origin), Factor { ..factor, cv: 0.0 })
-    total.cv += visit.share * factor.cv
+    total.cv += share * factor.cv
     total.degrees_of_freedom = min(total.degrees_of_freedom, factor.degrees_of_freedom)
   }
 }
