@@ -4,17 +4,18 @@ import unicode
 import ./analysis { Analysis, Inputs, Population }
 import ./borrowing { Mismatch }
 import ./comparison { Change, Comparison }
+import ./density { Density }
 import ./fitting { Family }
 import ./habitats { Habitat }
 import ./nests { Metres, Nest, Reason, RecordCount, Verdict }
 import ./uncertainty { Estimate, Range }
-import ./visibility { Contest, Contests, CurveSource }
+import ./visibility { Contest, Contests, CurveSource, MinSightings }
 
 pub fn write(inputs: Inputs, results: Analysis) -> Text {
   sections = [
     densities(results),
     results.population.map(counted => population(results.habitats, counted)) else "",
-    notes(inputs, results),
+    notes(results, inputs.min_sightings),
     effort(results.habitats, results.verdicts, results.width),
     curves(results.habitats, results.groups, results.contests),
     exclusions(inputs.nests, results.verdicts),
@@ -87,14 +88,10 @@ fn range_cells(value: F64?, any_range: Range?, places: Int) -> [Text; 3] {
 }
 
 // What a reader should know before trusting the numbers. It's empty if there's nothing to say.
-fn notes(inputs: Inputs, results: Analysis) -> Text {
+fn notes(results: Analysis, minimum: MinSightings) -> Text {
   var text = ""
   for at, habitat in results.habitats {
-    if warn_of_exclusions(results.records[at]) is some(note) {
-      text.add(note_line(habitat.name, note))
-    }
-
-    for note in habitat_notes(inputs, results, at) { text.add(note_line(habitat.name, note)) }
+    for note in habitat_notes(results, at, minimum) { text.add(note_line(habitat.name, note)) }
   }
 
   incomplete = results.verdicts.count(verdict => verdict is :excluded(:unknown_line | :no_distance))
@@ -110,68 +107,85 @@ fn note_line(habitat: Str, note: Str) -> Text {
   printf.replace_control_chars("{habitat}: {note}.") + "\n"
 }
 
-fn warn_of_exclusions(records: RecordCount) -> Text? {
+// Every note that a habitat can get, in the order that they're printed.
+fn habitat_notes(results: Analysis, position: Size, minimum: MinSightings) -> List<Text> {
+  habitat = results.habitats[position]
+  source = results.contests.sources[position]
+  contest = results.contests.for_habitat(position)
+  possible: List<Text?> = match results.densities[position] {
+    none => [exclusions_note(results.records[position]), no_estimate_note(contest, minimum)]
+    some(density) => [
+      exclusions_note(results.records[position]),
+      small_group_note(habitat, source, results.groups, minimum),
+      borrowing_note(source, results.groups, minimum),
+      mismatch_note(results.mismatches[position]),
+      poor_fit_note(contest),
+      no_range_note(habitat, density),
+      wide_range_note(density),
+    ]
+  }
+
+  possible.filter_map(note => note)
+}
+
+fn exclusions_note(records: RecordCount) -> Text? {
   if not records.is_suspect() { return none }
   share = "{records.excluded_by_team} of its {records.total} records"
   "the team excluded {share}. Check the exclude column"
 }
 
-fn habitat_notes(inputs: Inputs, results: Analysis, habitat: Int) -> List<Text> {
-  minimum = inputs.min_sightings
-  contest = results.contests.for_habitat(habitat) else return [
-    "no estimate, since the whole survey has fewer than the {minimum} nests that a curve needs",
-  ]
-  winner =
-    contest.winner() else return ["no estimate, since no curve can be fitted to the distances"]
-
-  var found = List<Text>()
-  source = results.contests.sources[habitat]
-  if source is :whole_survey and results.habitats[habitat].group is some(group) {
-    found.push("its group {results.groups[group]} has fewer than {minimum} nests")
+fn no_estimate_note(contest: Contest?, minimum: MinSightings) -> Text {
+  if contest is not none {
+    return "no estimate, since no curve can be fitted to the distances"
   }
 
-  if borrowed_curve(source, results.groups) is some(curve) {
-    found.push("it has fewer than {minimum} nests, so it uses {curve}")
-  }
-
-  if results.mismatches[habitat] is some(mismatch) { found.push(warn_of(mismatch)) }
-
-  if winner.fit.is_poor {
-    found.push("its curve fits poorly, so the estimate may be far out. Look for rounded distances")
-  }
-
-  if results.densities[habitat] is some(density) and density.orangutans.margins is none {
-    found.push(
-      if results.habitats[habitat].lines.size == 1 {
-        "no range, since one line can't show how much nest counts vary"
-      } else {
-        "no range, since one line is most of its distance"
-      }
-    )
-  }
-
-  if results.densities[habitat] is some(density) and density.orangutans.has_very_wide_range() {
-    found.push("its range is very wide, which widens any total too. More lines would narrow it")
-  }
-
-  found
+  "no estimate, since the whole survey has fewer than the {minimum} nests that a curve needs"
 }
 
-fn borrowed_curve(source: CurveSource, groups: [Text]) -> Text? {
-  match source {
-    :own => none
+fn small_group_note(
+  habitat: Habitat,
+  source: CurveSource,
+  groups: [Text],
+  minimum: MinSightings,
+) -> Text? {
+  if source is not :whole_survey { return none }
+  "its group {groups[try habitat.group]} has fewer than {minimum} nests"
+}
+
+fn borrowing_note(source: CurveSource, groups: [Text], minimum: MinSightings) -> Text? {
+  curve = match source {
+    :own => return none
     :group(group) => "the visibility curve of the group {groups[group]}"
     :whole_survey => "the whole survey's visibility curve"
   }
+
+  "it has fewer than {minimum} nests, so it uses {curve}"
 }
 
-fn warn_of(mismatch: Mismatch) -> Text {
-  match mismatch {
+fn mismatch_note(mismatch: Mismatch?) -> Text? {
+  match try mismatch {
     :nearer =>
       "its nests are nearer to the line than the rest, so its estimate and range may be too low"
     :farther =>
       "its nests are farther from the line than the rest, so its estimate and range may be too high"
   }
+}
+
+fn poor_fit_note(contest: Contest?) -> Text? {
+  winner = try contest?.winner()
+  if not winner.fit.is_poor { return none }
+  "its curve fits poorly, so the estimate may be far out. Look for rounded distances"
+}
+
+fn no_range_note(habitat: Habitat, density: Density) -> Text? {
+  if density.orangutans.margins is not none { return none }
+  if habitat.lines.size > 1 { return "no range, since one line is most of its distance" }
+  "no range, since one line can't show how much nest counts vary"
+}
+
+fn wide_range_note(density: Density) -> Text? {
+  if not density.orangutans.has_very_wide_range() { return none }
+  "its range is very wide, which widens any total too. More lines would narrow it"
 }
 
 fn effort(habitats: [Habitat], verdicts: [Verdict], width: Metres?) -> Text {
@@ -266,6 +280,3 @@ fn places_to_tell_apart(low: F64, high: F64, places: Int) -> Int {
 
   shown
 }
-
-expect [0.0, 0.0004, 0.5, 12.345678].map(value => rounded(value, 2))
-  == ["0.00", "0.0004", "0.50", "12.35"]

@@ -9,6 +9,11 @@ fn shown_range(value: F64, margin: F64, places: Int) -> Text {
   estimate_cells(Estimate { value, margins }, places)[1]
 }
 
+test "a small value gets more places, so that it isn't shown as 0" {
+  expect [0.0, 0.0004, 0.5, 12.345678].map(value => rounded(value, 2))
+    == ["0.00", "0.0004", "0.50", "12.35"]
+}
+
 test "rounding doesn't shrink a range to a single number" {
   expect shown_range(0.02, 0.004, 2) == "0.016 to 0.024"
   expect shown_range(2.0, 0.4, 0) == "1.6 to 2.4"
@@ -81,7 +86,7 @@ test "a habitat that borrows is told what became of its group, and no other is" 
   inputs = Inputs { ..inputs_of(survey_of(drawn)), min_sightings: minimum }
   results = analyze(inputs)
   for at, habitat in drawn {
-    said = habitat_notes(inputs, results, at)
+    said = habitat_notes(results, at, minimum)
     borrows = "it has fewer than {minimum} nests, so it uses"
     var expected = List<Text>()
     if habitat.nest_count < minimum and results.densities[at] is not none {
