@@ -36,6 +36,7 @@ pub fn Analysis.has_every_density(self) -> Bool { @densities.all(density => dens
 // The total is none unless every habitat has an estimate.
 pub data Population { by_habitat: List<Estimate?>, total: Estimate? }
 
+// Its claims are the rules for one survey. The steps that it calls each claim their own part.
 pub fn analyze(inputs: Inputs) -> Analysis {
   require inputs.rates.size == inputs.survey.habitats.size
 

@@ -66,7 +66,7 @@ pub fn group_distances(habitats: [Habitat], group: Size) -> List<Metres> {
 }
 
 // Whether a habitat has just its own lines, each with its own name, length and count, even if
-// that's 0.
+// that's 0, and its distance surveyed is their sum.
 pub spec fn has_own_lines(
   habitat: Habitat,
   position: Int,
@@ -124,18 +124,7 @@ spec fn count_on(line: Int, distance: Metres, sightings: [Sighting]) -> Int {
 pub fn tally(survey: Survey, sightings: [Sighting]) -> List<Habitat> {
   claim result.size == survey.habitats.size
 
-  // The distance surveyed depends on the lines alone.
-  claim every at, habitat in result {
-    habitat.surveyed == survey.lines.filter(line => line.habitat == at).sum(line => line.length)
-  }
-
-  // Each habitat has as many nests as were counted on its lines.
-  claim every at, habitat in result {
-    habitat.nest_count() == range_list(0, survey.lines.size).sum(line => {
-      if survey.lines[line].habitat == at { sightings.count(seen => seen.line == line) } else { 0 }
-    })
-  }
-
+  // Each habitat has all its own lines, whatever was seen on them, and the nests of those lines.
   claim every at, habitat in result {
     habitat.name == survey.habitats[at]
       and habitat.group == survey.group_of(at)
@@ -155,6 +144,7 @@ pub fn tally(survey: Survey, sightings: [Sighting]) -> List<Habitat> {
   })
 }
 
+// Whether each line has the distance of each nest on it, once, and no others.
 spec fn is_sorted_into(by_line: [List<Metres>], sightings: [Sighting]) -> Bool {
   every line, distances in by_line {
     distances.size == sightings.count(seen => seen.line == line) and every distance: Metres {
@@ -164,14 +154,8 @@ spec fn is_sorted_into(by_line: [List<Metres>], sightings: [Sighting]) -> Bool {
 }
 
 fn distances_by_line(line_count: Size, sightings: [Sighting]) -> List<List<Metres>> {
+  // These claims only help to prove tally's.
   claim result.size == line_count
-
-  // Sorting the nests into lines loses none and repeats none.
-  claim result.sum(distances => distances.size) == sightings.size
-  claim every line in 0..line_count {
-    result[line].size == sightings.count(sighting => sighting.line == line)
-  }
-
   claim is_sorted_into(result, sightings)
   claim every seen in sightings { seen.line < line_count }
 
@@ -191,15 +175,7 @@ fn gather(
   require by_line.size == lines.size
   proved require is_sorted_into(by_line, sightings)
 
-  // Each of the habitat's lines counts in full, whatever was seen on it.
-  claim result.surveyed == lines.filter(line => line.habitat == position).sum(line => line.length)
-  claim result.lines.size == lines.count(line => line.habitat == position)
-
-  // It has the nests of those lines, and no others.
-  claim result.nest_count() == range_list(0, lines.size).sum(at => {
-    if lines[at].habitat == position { by_line[at].size } else { 0 }
-  })
-
+  // These claims only help to prove tally's.
   claim result.name == name and result.group == group
   claim has_own_lines(result, position, lines, sightings)
   claim has_own_nests(result, position, lines, sightings)

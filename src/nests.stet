@@ -109,7 +109,8 @@ spec fn are_repeats_counted(verdicts: [Verdict], nests: [Nest]) -> Bool {
   }
 }
 
-// All that `screen` claims, for the steps that come after it.
+// Whether each record has a verdict that's true of it, no nest is counted twice, and none is lost
+// as a repeat.
 pub spec fn is_screened(verdicts: [Verdict], nests: [Nest], width: Metres?) -> Bool {
   verdicts.size == nests.size
     and are_repeats_counted(verdicts, nests)
@@ -124,18 +125,7 @@ pub spec fn is_screened(verdicts: [Verdict], nests: [Nest], width: Metres?) -> B
 
 // Returns a verdict for each nest, in the same order.
 pub fn screen(nests: [Nest], width: Metres?) -> List<Verdict> {
-  claim result.size == nests.size
-  claim every i in 0..nests.size { is_true_of(result[i], nests[i], width) }
-
-  // No nest is counted twice.
-  claim every i in 0..nests.size {
-    every j in 0..i {
-      if result[i] is :counted(_) and result[j] is :counted(_) { nests[i].key != nests[j].key }
-    }
-  }
-
-  // No nest is lost as a repeat.
-  claim are_repeats_counted(result, nests)
+  claim is_screened(result, nests, width)
 
   var verdicts = List<Verdict>(), counted_at = Map<NameKey, Size>()
   for at, nest in nests {

@@ -93,12 +93,7 @@ pub fn Contests.hold(
   claim result.own.size == habitats.size
   claim result.by_group.size == group_count
 
-  // A habitat has its own curve just when it has enough sightings.
-  claim every at, habitat in habitats {
-    (result.own[at] is not none) == (habitat.nest_count() >= minimum)
-  }
-
-  // Nor can too few nests get a curve some other way, as by being alone in a group.
+  // Too few nests never get a curve, even by being alone in a group.
   claim before fitting.fit(_, distances) { distances.size >= minimum }
 
   // A habitat that borrows takes its group's curve, if there's one, before the whole survey's.
@@ -106,12 +101,13 @@ pub fn Contests.hold(
     is_source_for(result.sources[at], habitat, habitats, minimum)
   }
 
-  // A habitat's own curves are fitted to its own nests, a group's to its habitats', and the whole
-  // survey's to every habitat's. No group or survey has curves unless they're borrowed.
+  // A habitat has its own curves just when it has enough nests, and they're fitted to those.
   claim every at, habitat in habitats {
     is_contest_of(result.own[at], habitat.distances, width, minimum)
   }
 
+  // A group's curves are fitted to its habitats' nests, and the whole survey's to every habitat's.
+  // Neither has curves unless they're borrowed.
   claim every group, contest in result.by_group {
     if result.sources.any(source => source is :group(lender) and lender == group) {
       is_contest_of(contest, distances_in_group(habitats, group), width, minimum)
@@ -154,6 +150,7 @@ pub fn Contests.for_habitat(self, position: Int) -> Contest? {
 }
 
 fn compete_if_enough(distances: [Metres], width: Metres?, minimum: MinSightings) -> Contest? {
+  // This only helps to prove the claims of Contests.hold.
   claim is_contest_of(result, distances, width, minimum)
 
   if distances.size < minimum { return none }
