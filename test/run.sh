@@ -25,8 +25,14 @@ expect_exit 0 "$PROGRAM" --help
 expect_text out usage
 expect_text out curve_group
 
-# README.md's comparison is what the example gives, even if the rates come through a pipe.
+# README.md's first report is what the example gives.
 top=$(dirname "$0")/..
+expect_exit 0 "$PROGRAM" "$top/example/lines.csv" "$top/example/nests.csv" "$top/example/rates.csv" \
+  --areas "$top/example/areas.csv"
+sed -n '/^DENSITY PER/,/^Total/p' "$top/README.md" > expected
+sed '/^Total/q' out | diff expected -
+
+# So is its comparison, even if the rates come through a pipe.
 cat "$top/example/rates.csv" | expect_exit 0 "$PROGRAM" \
   "$top/example/lines.csv" "$top/example/nests.csv" /dev/stdin --areas "$top/example/areas.csv" \
   --earlier-lines "$top/example/lines.csv" --earlier-nests "$top/example/earlier-nests.csv"
