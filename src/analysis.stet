@@ -137,6 +137,14 @@ pub fn analyze(inputs: Inputs) -> Analysis {
     density.estimate(tallies[at], try width, try contests.for_habitat(at), inputs.rates[at])
   })
 
+  // A habitat has a contest only if nests were counted, and then the strip has a width.
+  prove every at in 0..tallies.size {
+    if contests.for_habitat(at) is some(contest) {
+      width is some(edge)
+        and is_density_of(densities[at], tallies[at], edge, contest, inputs.rates[at])
+    }
+  }
+
   population = inputs.areas_km2.map(areas => count_population(densities, areas))
   mismatches = find_mismatches(tallies, contests, densities)
   Analysis {
